@@ -1,0 +1,19 @@
+# Notes
+
+## Open questions about the spec
+- **Where does a relay cell go?** A packed heap has no gaps, so there's seldom room for a cell
+  within a short link's reach. Cells are kept at the top of the heap instead, and are found by the
+  address of their link. An edit then only fails when the heap is full.
+- **What does a layout have to fit?** It's taken to be the heap's own capacity.
+- **What if the smallest layout fits, but is larger than the heap was?** Widening a link that had a
+  relay cell can push many others out of reach. The layout is still returned, since it has no relay
+  cells, and the bytes saved are negative.
+
+## Rules that must always hold
+1. After packing, every link reaches the same object as before, and that object holds the same data.
+2. Packing keeps exactly the objects that the root reaches, and no relay cells remain.
+3. The smallest of the tried layouts wins, and a tie is settled the same way every time.
+4. A heap never outgrows its capacity. If no layout fits, or an edit is refused, my heap is as it
+   was.
+5. An edit changes only what I asked it to, however far away the link's new target is.
+6. A reference from before a collection is refused, and never leads me to the wrong object.
