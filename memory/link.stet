@@ -25,6 +25,11 @@ pub fn reach(width: Width) -> Int {
   if width == 1 { short_reach } else if width == 2 { medium_reach } else { long_reach }
 }
 
+// Returns what a link at this address has to hold to reach its target with no relay cell.
+pub fn between(at: Size, target: u16?) -> Link {
+  if target is some(address) { :direct(Int(address) - at) } else { :empty }
+}
+
 // Whether a link of this width can hold the value. Every width can be empty or relayed.
 pub fn Link.fits(self, width: Width) -> Bool {
   match self {
@@ -43,6 +48,10 @@ pub fn width_for(distance: Int) -> Width {
   is_past_short = (distance < -short_reach) | (distance > short_reach)
   is_past_medium = (distance < -medium_reach) | (distance > medium_reach)
   1 + Int(is_past_short) + Int(is_past_medium)
+}
+
+pub fn Link.narrowest_width(self) -> Width {
+  if self is :direct(distance) { width_for(distance) } else { 1 }
 }
 
 // Returns the width of the link that starts with this byte.

@@ -1,0 +1,49 @@
+fn zeros(size: Size) -> List<u8> { List.filled(size, u8(0)) }
+
+test "an object reads back as it was added" {
+  var heap = TinyHeap.new(100)
+  greeting = heap.add("hello")
+  layer = heap.add("base", [none, greeting])
+  expect heap.root() is none
+  heap.set_root(layer)
+
+  expect heap.root() == layer and heap.used() == 13 and heap.capacity() == 100
+  expect heap.data(greeting) == "hello".bytes and heap.link_count(greeting) == 0
+  expect heap.data(layer) == "base".bytes and heap.link_count(layer) == 2
+  expect heap.link(layer, 0) is none and heap.link(layer, 1) == greeting
+  expect heap.link(layer, each(-1, 2)) fails :no_such_link
+}
+
+test "a new link is as narrow as its distance allows" {
+  (distance, width) = each((118, 1), (119, 2), (2047, 2), (2048, 3), (65_532, 3))
+  var heap = TinyHeap.new(65_535)
+
+  // Between the target's start and the link are a long header, its data and a short header.
+  target = heap.add(zeros(distance - 6))
+  source = heap.add([], [target])
+  expect heap.used() == distance + width and heap.link(source, 0) == target
+}
+
+test "a heap fills to its last byte, and no further" {
+  var heap = TinyHeap.new(10)
+  first = heap.add("1234")
+  before = heap
+  expect heap.add("1234", [first]) fails :full
+  expect heap.add(zeros(70_000)) fails :full
+  expect heap.add([], List<Ref?>.filled(70_000, none)) fails :full
+  expect heap == before
+
+  _ = heap.add("123", [first])
+  expect heap.used() == 10
+  expect heap.add([]) fails :full
+}
+
+test "another heap's reference can't lead into the middle of an object" {
+  var heap = TinyHeap.new(100), other = TinyHeap.new(100)
+  _ = heap.add("a long macro")
+  _ = other.add("a")
+  foreign = other.add("b")
+  expect heap.data(foreign) fails :stale_ref
+  expect heap.add([], [foreign]) fails :stale_ref
+  expect heap.set_root(foreign) fails :stale_ref
+}
