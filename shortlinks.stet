@@ -12,7 +12,7 @@ pub type Ref { address: Address }
 
 pub Ref is Equal
 
-pub type Refusal = full | stale_ref | no_such_link
+pub type Refusal = full | stale_ref | no_such_link | outside_data
 
 Refusal is Shown {
   fn text(self) -> Text {
@@ -20,6 +20,7 @@ Refusal is Shown {
       :full => "the heap has no room for this edit"
       :stale_ref => "the reference is from before a collection, or from another heap"
       :no_such_link => "the object has no link with that number"
+      :outside_data => "the bytes don't lie within the object's data"
     }
   }
 }
@@ -33,8 +34,11 @@ pub fn TinyHeap.new(capacity: Capacity) -> TinyHeap { TinyHeap { block: Block.ne
 
 pub fn TinyHeap.capacity(self) -> Capacity { @block.bytes.size }
 
-// Returns how many bytes are taken, including those of objects that nothing reaches.
+// Returns how many bytes are taken, including relay cells and objects that nothing reaches.
 pub fn TinyHeap.used(self) -> Size { @block.used() }
+
+// Returns how many links go through a relay cell, which takes four bytes.
+pub fn TinyHeap.relay_count(self) -> Size { @block.cell_count() }
 
 // Returns the object from which all the others that matter can be reached.
 pub fn TinyHeap.root(self) -> Ref? { @block.root.map(address => @ref_to(address)) }
@@ -55,6 +59,12 @@ pub fn TinyHeap.data(self, object: Ref) -> [u8] fails Refusal {
   @block.bytes[parts.data_start..parts.links_start]
 }
 
+// Overwrites part of an object's data.
+pub fn TinyHeap.set_data(edit self, object: Ref, offset: Int, data: [u8]) fails Refusal {
+  if not 0 <= offset <= @data(object).size - data.size { fail :outside_data }
+  @block.set_data(object.address, offset, data)
+}
+
 pub fn TinyHeap.link_count(self, object: Ref) -> Size fails Refusal {
   @block.parts(@address_of(object)).link_count
 }
@@ -64,7 +74,13 @@ pub fn TinyHeap.link(self, object: Ref, slot: Int) -> Ref? fails Refusal {
   @block.target(@find_link(object, slot)).map(address => @ref_to(address))
 }
 
-fn TinyHeap.find_link(self, object: Ref, slot: Int) -> Size fails Refusal {
+// Points one of an object's links to a new target, or empties it. If the link is too narrow to
+// reach that far, it goes through a relay cell until it's set again or the heap is collected.
+pub fn TinyHeap.set_link(edit self, object: Ref, slot: Int, target: Ref?) fails Refusal {
+  if not @block.set_target(@find_link(object, slot), @address_of_any(target)) { fail :full }
+}
+
+fn TinyHeap.find_link(self, object: Ref, slot: Int) -> Address fails Refusal {
   @block.find_link(@address_of(object), slot) else fail :no_such_link
 }
 

@@ -47,3 +47,47 @@ test "another heap's reference can't lead into the middle of an object" {
   expect heap.add([], [foreign]) fails :stale_ref
   expect heap.set_root(foreign) fails :stale_ref
 }
+
+test "data is overwritten in place, and only inside its object" {
+  var heap = TinyHeap.new(100)
+  text = heap.add("hello", [none])
+  heap.set_data(text, 3, "p!")
+  expect heap.set_data(text, each(-1, 4, Int.max_value()), "xy") fails :outside_data
+  expect heap.data(text) == "help!".bytes and heap.link(text, 0) is none
+}
+
+test "a link takes a relay cell only when its target is out of reach" {
+  (distance, relay_count) = each((118, 0), (119, 1))
+  var heap = TinyHeap.new(200)
+  source = heap.add([], [none])
+  _ = heap.add(zeros(distance - 6))
+  target = heap.add([])
+  used = heap.used()
+
+  heap.set_link(source, 0, target)
+  expect heap.link(source, 0) == target
+  expect heap.relay_count() == relay_count and heap.used() == used + 4 * relay_count
+}
+
+test "a full heap refuses a new relay cell, but reuses one and takes one back" {
+  var heap = TinyHeap.new(214)
+  source = heap.add([], [none, none])
+  _ = heap.add(zeros(200))
+  far = heap.add([])
+  farther = heap.add([])
+  unedited = heap
+  heap.set_link(source, 0, far)
+  expect heap.used() == heap.capacity()
+
+  before = heap
+  expect heap.set_link(source, 1, far) fails :full
+  expect heap.add([]) fails :full
+  expect heap == before
+
+  heap.set_link(source, 0, farther)
+  expect heap.link(source, 0) == farther and heap.relay_count() == 1
+  heap.set_link(source, 0, source)
+  expect heap.link(source, 0) == source and heap.relay_count() == 0
+  heap.set_link(source, 0, none)
+  expect heap == unedited
+}

@@ -1,4 +1,9 @@
-// The heap's memory, by raw addresses. Objects fill it from the bottom, with no gaps.
+// The heap's memory, by raw addresses. Objects fill it from the bottom, with no gaps, and relay
+// cells from the top.
+//
+// An object can't grow where it is, so a link that's too narrow for a new target is marked as
+// relayed, and the target goes in a relay cell. A cell holds the address of its link and then that
+// of the target, in two bytes each, big-endian. The cells are sorted by their links' addresses.
 import ./header { Header }
 import ./link { Link }
 
@@ -6,6 +11,8 @@ import ./link { Link }
 pub type Capacity = Int where 0 <= it <= link.long_reach
 
 pub type Address = u16
+
+pub const cell_size = 4
 
 // Where the parts of one object are. Its data ends where its links start.
 pub data Parts { data_start: Size, links_start: Size, link_count: u16 }
@@ -17,8 +24,9 @@ pub type Block {
   starts: List<u64>,
 
   pub readonly objects_end: Capacity,
+  pub readonly cells_start: Capacity,
   pub root: Address?,
-} where objects_end <= bytes.size <= link.long_reach
+} where objects_end <= cells_start <= bytes.size <= link.long_reach
 
 pub Block is Equal
 
@@ -27,13 +35,16 @@ pub fn Block.new(capacity: Capacity) -> Block {
     bytes: List.filled(capacity, u8(0)),
     starts: List.filled(capacity.ceil_div(64), u64(0)),
     objects_end: 0,
+    cells_start: capacity,
     root: none,
   }
 }
 
-pub fn Block.used(self) -> Size { @objects_end }
+pub fn Block.free(self) -> Size { @cells_start - @objects_end }
 
-pub fn Block.free(self) -> Size { @bytes.size - @used() }
+pub fn Block.used(self) -> Size { @bytes.size - @free() }
+
+pub fn Block.cell_count(self) -> Size { (@bytes.size - @cells_start) / cell_size }
 
 pub fn Block.has_object(self, address: Int) -> Bool {
   0 <= address < @objects_end and (@starts[address / 64] >> (address % 64)) & 1 == 1
@@ -47,13 +58,13 @@ pub fn Block.parts(self, object: Address) -> Parts {
 
 // Returns the address of one of an object's links. They vary in width, so this steps over the
 // earlier ones.
-pub fn Block.find_link(self, object: Address, slot: Int) -> Size? {
+pub fn Block.find_link(self, object: Address, slot: Int) -> Address? {
   parts = @parts(object)
   if not 0 <= slot < parts.link_count { return none }
 
   var at = parts.links_start
   for _ in 0..slot { at += link.width_of(@bytes[at]) }
-  at
+  Address(at)
 }
 
 // Returns the object that the link at this address leads to.
@@ -61,7 +72,7 @@ pub fn Block.target(self, at: Size) -> Address? {
   match link.load(@bytes, at) {
     :empty => none
     :direct(distance) => Address(at + distance)
-    :relayed => panic("nothing makes a relay cell yet")
+    :relayed => @bytes.load_be16(@find_cell(at) + 2)
   }
 }
 
@@ -89,4 +100,64 @@ pub fn Block.add(edit self, data: [u8], link_count: Size, target: fn(Int) -> Add
   @starts[start / 64] |= u64(1) << (start % 64)
   @objects_end = end
   Address(start)
+}
+
+pub fn Block.set_data(edit self, object: Address, offset: Size, data: [u8]) {
+  start = @parts(object).data_start + offset
+  @bytes[start..start + data.size].copy_from(data)
+}
+
+// Points the link at this address to a new target, taking or giving back a relay cell as needed.
+// Returns false if it needs one and there's no room.
+pub fn Block.set_target(edit self, at: Address, target: Address?) -> Bool {
+  width = link.width_of(@bytes[at])
+  has_cell = link.load(@bytes, at) is :relayed
+  value = link.between(at, target)
+
+  if target is some(address) and not value.fits(width) {
+    if not has_cell {
+      if @free() < cell_size { return false }
+      @insert_cell(at)
+      link.store(edit @bytes, at, width, :relayed)
+    }
+
+    @bytes.store_be16(@find_cell(at) + 2, address)
+  } else {
+    if has_cell { @remove_cell(at) }
+    link.store(edit @bytes, at, width, value)
+  }
+
+  true
+}
+
+// Returns the address of the first cell whose link is at or after this one, or else the end of the
+// memory.
+fn Block.find_cell(self, link_address: Size) -> Size {
+  var low = 0, high = @cell_count()
+  while low < high {
+    middle = (low + high) / 2
+    if @bytes.load_be16(@cells_start + middle * cell_size) < link_address {
+      low = middle + 1
+    } else {
+      high = middle
+    }
+  }
+
+  @cells_start + low * cell_size
+}
+
+fn Block.insert_cell(edit self, link_address: Address) {
+  next = @find_cell(link_address)
+  @bytes.copy_items(@cells_start, @cells_start - cell_size, next - @cells_start)
+  @bytes.store_be16(next - cell_size, link_address)
+  @cells_start -= cell_size
+}
+
+fn Block.remove_cell(edit self, link_address: Address) {
+  cell = @find_cell(link_address)
+  @bytes.copy_items(@cells_start, @cells_start + cell_size, cell - @cells_start)
+
+  // Free memory is kept at zero, so that heaps with the same contents are equal.
+  @bytes.store_be32(@cells_start, 0)
+  @cells_start += cell_size
 }

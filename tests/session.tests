@@ -1,0 +1,78 @@
+// Makes the same random edits to a heap and to a plain list of objects.
+import random
+import shortlinks { Capacity, Ref, TinyHeap }
+
+// A link is the position of its target in the list.
+pub data Object { data: List<u8>, links: List<Int?> }
+
+pub data Session {
+  heap: TinyHeap,
+  objects: List<Object> = [],
+  root: Int? = none,
+
+  // The heap's reference to each of the objects.
+  refs: List<Ref> = [],
+}
+
+pub fn Session.new(capacity: Capacity) -> Session { Session { heap: TinyHeap.new(capacity) } }
+
+pub fn Session.add(edit self, data: [u8], links: [Int?]) {
+  @refs.push(@heap.add(data, links.map(target => @ref_to(target))))
+  @objects.push(Object { data, links })
+}
+
+pub fn Session.set_link(edit self, object: Int, slot: Int, target: Int?) {
+  @heap.set_link(@refs[object], slot, @ref_to(target))
+  @objects[object].links[slot] = target
+}
+
+pub fn Session.set_root(edit self, object: Int?) {
+  @heap.set_root(@ref_to(object))
+  @root = object
+}
+
+fn Session.ref_to(self, object: Int?) -> Ref? { @refs[try object] }
+
+// An edit may only be refused for lack of room, and then it has to change nothing.
+pub fn Session.edit_at_random(edit self, edit rng: random.Rng) {
+  before = @heap
+  @try_an_edit(edit rng) catch e { expect e == :full and @heap == before }
+}
+
+fn Session.try_an_edit(edit self, edit rng: random.Rng) {
+  kind = rng.below(10)
+  if kind < 4 or @objects.is_empty() {
+    data = rng.bytes(rng.below(if rng.chance(0.1) { 200 } else { 8 }))
+    link_count = rng.below(if rng.chance(0.1) { 20 } else { 4 })
+    @add(data, List.filled_by(link_count, _ => @pick_target(edit rng)))
+    if @root is none or rng.chance(0.2) { @set_root(@objects.size - 1) }
+    return
+  }
+
+  object = rng.below(@objects.size)
+  Object { data, links } = @objects[object]
+  if kind < 9 and not links.is_empty() {
+    @set_link(object, rng.below(links.size), @pick_target(edit rng))
+  } else {
+    offset = rng.below(data.size + 1)
+    bytes = rng.bytes(rng.below(data.size - offset + 1))
+    @heap.set_data(@refs[object], offset, bytes)
+    @objects[object].data[offset..offset + bytes.size].copy_from(bytes)
+  }
+}
+
+// Half of the targets are recent, as they'd be in a structure that's being built.
+fn Session.pick_target(self, edit rng: random.Rng) -> Int? {
+  if @objects.is_empty() or rng.chance(0.1) { return none }
+  among = if rng.chance(0.5) { min(@objects.size, 4) } else { @objects.size }
+  @objects.size - 1 - rng.below(among)
+}
+
+pub fn Session.expect_agreement(self) {
+  expect @heap.root() == @ref_to(@root) and @heap.used() <= @heap.capacity()
+  expect Set.of(@refs).size == @refs.size
+  for i, object in @objects {
+    expect @heap.data(@refs[i]) == object.data and @heap.link_count(@refs[i]) == object.links.size
+    for slot, target in object.links { expect @heap.link(@refs[i], slot) == @ref_to(target) }
+  }
+}
