@@ -14,7 +14,7 @@ pub Ref is Equal
 
 pub type Refusal = full | stale_ref | no_such_link | outside_data
 
-Refusal is Shown {
+pub Refusal is Shown {
   fn text(self) -> Text {
     match self {
       :full => "the heap has no room for this edit"
@@ -25,12 +25,22 @@ Refusal is Shown {
   }
 }
 
+pub type BadImage = block.BadImage
+
 // Each object has some bytes of data and some links, which are numbered from 0.
 pub type TinyHeap { block: Block }
 
 pub TinyHeap is Equal
 
 pub fn TinyHeap.new(capacity: Capacity) -> TinyHeap { TinyHeap { block: Block.new(capacity) } }
+
+// Returns the heap as bytes to save: six of them, and then the ones that are used.
+pub fn TinyHeap.image(self) -> List<u8> { @block.image() }
+
+// Reads an image back, into a heap of any capacity that can hold it.
+pub fn TinyHeap.load(image: [u8], capacity: Capacity) -> TinyHeap fails BadImage {
+  TinyHeap { block: Block.load(image, capacity) }
+}
 
 pub fn TinyHeap.capacity(self) -> Capacity { @block.bytes.size }
 

@@ -4,6 +4,8 @@
 // An object can't grow where it is, so a link that's too narrow for a new target is marked as
 // relayed, and the target goes in a relay cell. A cell holds the address of its link and then that
 // of the target, in two bytes each, big-endian. The cells are sorted by their links' addresses.
+part image
+
 import ./header { Header }
 import ./link { Link }
 
@@ -46,9 +48,7 @@ pub fn Block.used(self) -> Size { @bytes.size - @free() }
 
 pub fn Block.cell_count(self) -> Size { (@bytes.size - @cells_start) / cell_size }
 
-pub fn Block.has_object(self, address: Int) -> Bool {
-  0 <= address < @objects_end and (@starts[address / 64] >> (address % 64)) & 1 == 1
-}
+pub fn Block.has_object(self, address: Address) -> Bool { is_marked(@starts, address) }
 
 pub fn Block.parts(self, object: Address) -> Parts {
   Header { link_count, data_size } = header.load(@bytes, object)
@@ -97,7 +97,7 @@ pub fn Block.add(edit self, data: [u8], link_count: Size, target: fn(Int) -> Add
     at += value.narrowest_width()
   }
 
-  @starts[start / 64] |= u64(1) << (start % 64)
+  mark(edit @starts, start)
   @objects_end = end
   Address(start)
 }
@@ -161,3 +161,9 @@ fn Block.remove_cell(edit self, link_address: Address) {
   @bytes.store_be32(@cells_start, 0)
   @cells_start += cell_size
 }
+
+fn is_marked(bits: [u64], address: Int) -> Bool {
+  0 <= address < bits.size * 64 and (bits[address / 64] >> (address % 64)) & 1 == 1
+}
+
+fn mark(edit bits: [u64], address: Size) { bits[address / 64] |= u64(1) << (address % 64) }

@@ -1,0 +1,38 @@
+import shortlinks { TinyHeap }
+
+// An object at address 0 with two links, one at 3 with no links, and a relay cell for the link
+// at 2.
+const sample: List<u8> = [0, 0, 0, 5, 0, 1, 0b010_00000, 119 + 2, 0, 0b000_00001, 'a', 0, 2, 0, 3]
+
+fn sample_with(offset: Int, byte: u8) -> List<u8> {
+  var image = copy sample
+  image[offset] = byte
+  image
+}
+
+test "the format, worked by hand" {
+  expect TinyHeap.new(100).image() == [255, 255, 0, 0, 0, 0]
+
+  heap = TinyHeap.load(sample, each(9, 65_535))
+  root = heap.root() else panic("the sample has a root")
+  letter = heap.link(root, 0) else panic("its first link is set")
+  expect heap.data(letter) == "a".bytes and heap.link(root, 1) == letter
+  expect heap.used() == 9 and heap.relay_count() == 1 and heap.image() == sample
+}
+
+test "an image of the wrong size is refused" {
+  for size in 0..sample.size { expect TinyHeap.load(sample[..size], 100) fails :wrong_size }
+  expect TinyHeap.load(sample + [0], 100) fails :wrong_size
+  expect TinyHeap.load(sample, 8) fails :too_large
+}
+
+test "an unsound image is refused, with the address of the problem" {
+  expect TinyHeap.load(sample_with(1, each(1, 5, 200)), 100) fails :bad_root
+  expect TinyHeap.load(sample_with(9, each(2, 0b001_00001, 255)), 100) fails :bad_object(3)
+  expect TinyHeap.load(sample_with(7, each(119 - 2, 119 + 1, 119 + 4)), 100) fails :bad_link(1)
+
+  // A link has no cell, a cell names the wrong link or target, and a cell is left over.
+  expect TinyHeap.load(sample_with(7, 0), 100) fails :bad_link(1)
+  expect TinyHeap.load(sample_with(each(12, 14), 1), 100) fails :bad_link(2)
+  expect TinyHeap.load(sample_with(8, 119), 100) fails :spare_relay_cell
+}
