@@ -1,14 +1,19 @@
-// A tiny heap of linked objects, whose links take one, two or three bytes according to distance.
+// A tiny heap of linked objects, whose links take one, two or three bytes according to distance,
+// and a compacting collector that resizes the objects as it packs them.
 
 pub module
 
+import ./collector/graph { Graph, Id, no_object }
+import ./collector/layout { Layout }
+import ./collector/pack
 import ./memory/block { Address, Block }
 
 // A heap's size in bytes, which is at most 65,535 because that's how far a link can reach.
 pub type Capacity = block.Capacity
 
-// Refers to an object. Nothing ties it to one heap, so use it only with the heap that it came from.
-pub type Ref { address: Address }
+// Refers to an object until the next collection. Nothing ties it to one heap, so use it only with
+// the heap that it came from.
+pub type Ref { address: Address, generation: Int }
 
 pub Ref is Equal
 
@@ -25,12 +30,38 @@ pub Refusal is Shown {
   }
 }
 
+// Even the smallest layout is larger than the heap's capacity.
+pub data NoRoom { needed: Size, capacity: Capacity }
+
+pub NoRoom is Shown {
+  fn text(self) -> Text {
+    "the packed heap needs {@needed} bytes, and has room for {@capacity}"
+  }
+}
+
 pub type BadImage = block.BadImage
 
 // Each object has some bytes of data and some links, which are numbered from 0.
-pub type TinyHeap { block: Block }
+pub type TinyHeap {
+  block: Block,
+
+  // How many collections the heap has been through since it was made or loaded.
+  generation: Int = 0,
+}
 
 pub TinyHeap is Equal
+
+// What a collection returns.
+pub type Packed {
+  pub heap: TinyHeap,
+
+  // This is negative if widening the links took more than the garbage and relay cells gave back.
+  pub readonly bytes_saved: Int,
+
+  old_generation: Int,
+  id_at_old_address: List<Id>,
+  new_addresses: List<i32>,
+}
 
 pub fn TinyHeap.new(capacity: Capacity) -> TinyHeap { TinyHeap { block: Block.new(capacity) } }
 
@@ -90,14 +121,40 @@ pub fn TinyHeap.set_link(edit self, object: Ref, slot: Int, target: Ref?) fails 
   if not @block.set_target(@find_link(object, slot), @address_of_any(target)) { fail :full }
 }
 
+// Returns a new heap with just the objects that the root reaches, and no relay cells. This one is
+// left as it is.
+pub fn TinyHeap.collect(self) -> Packed fails NoRoom {
+  graph = Graph.trace(@block)
+  layout = Layout.plan(graph, graph.ids.filter(id => id != no_object))
+  if layout.size > @capacity() { fail NoRoom { needed: layout.size, capacity: @capacity() } }
+
+  heap = TinyHeap { block: pack.write(@block, graph, layout), generation: @generation + 1 }
+  Packed {
+    bytes_saved: @used() - heap.used(),
+    heap,
+    old_generation: @generation,
+    id_at_old_address: graph.ids,
+    new_addresses: layout.addresses,
+  }
+}
+
+// Turns a reference from the heap that was collected into one for the packed heap. Returns none if
+// its object wasn't kept.
+pub fn Packed.moved(self, object: Ref) -> Ref? fails Refusal {
+  if object.generation != @old_generation { fail :stale_ref }
+  id = @id_at_old_address.get(object.address) else fail :stale_ref
+  if id == no_object { return none }
+  Ref { address: Address(@new_addresses[id]), generation: @old_generation + 1 }
+}
+
 fn TinyHeap.find_link(self, object: Ref, slot: Int) -> Address fails Refusal {
   @block.find_link(@address_of(object), slot) else fail :no_such_link
 }
 
-fn TinyHeap.ref_to(self, address: Address) -> Ref { Ref { address } }
+fn TinyHeap.ref_to(self, address: Address) -> Ref { Ref { address, generation: @generation } }
 
 fn TinyHeap.address_of(self, object: Ref) -> Address fails Refusal {
-  if not @block.has_object(object.address) { fail :stale_ref }
+  if object.generation != @generation or not @block.has_object(object.address) { fail :stale_ref }
   object.address
 }
 

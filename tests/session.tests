@@ -1,6 +1,6 @@
 // Makes the same random edits to a heap and to a plain list of objects.
 import random
-import shortlinks { Capacity, Ref, TinyHeap }
+import shortlinks { Capacity, Packed, Ref, TinyHeap }
 
 // A link is the position of its target in the list.
 pub data Object { data: List<u8>, links: List<Int?> }
@@ -75,4 +75,46 @@ pub fn Session.expect_agreement(self) {
     expect @heap.data(@refs[i]) == object.data and @heap.link_count(@refs[i]) == object.links.size
     for slot, target in object.links { expect @heap.link(@refs[i], slot) == @ref_to(target) }
   }
+}
+
+// Returns the objects that the root reaches, breadth first.
+pub fn Session.reachable(self) -> List<Int> {
+  var found = Set<Int>(), done = 0
+  if @root is some(root) { found.add(root) }
+  var queue = found.keys()
+  while done < queue.size {
+    for target in @objects[queue[done]].links {
+      if target is some(object) and not found.has(object) {
+        found.add(object)
+        queue.push(object)
+      }
+    }
+
+    done += 1
+  }
+
+  queue
+}
+
+// Carries on with the packed heap, which has to have kept exactly the reachable objects.
+pub fn Session.adopt(edit self, packed: Packed) {
+  kept = @reachable()
+  for i, old_ref in @refs {
+    expect (packed.moved(old_ref) is not none) == kept.has(i)
+    expect packed.heap.data(old_ref) fails :stale_ref
+  }
+
+  expect packed.heap.relay_count() == 0 and packed.heap.capacity() == @heap.capacity()
+  expect packed.bytes_saved == @heap.used() - packed.heap.used()
+
+  new_refs = @refs.map(old_ref => packed.moved(old_ref))
+  @heap = packed.heap
+  @refs = kept.filter_map(i => new_refs[i])
+  @root = @root.map(root => kept.find(root) else panic("the root is reachable"))
+  @objects = kept.map(i => Object {
+    data: @objects[i].data,
+    links: @objects[i].links.map(target => kept.find(try target)),
+  })
+
+  @expect_agreement()
 }

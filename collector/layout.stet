@@ -1,0 +1,76 @@
+// Works out where each object goes, given their order.
+//
+// A link's width depends on its distance, and its distance on the widths of the links that it
+// passes over. So every link starts at one byte, and each pass widens those that don't reach, until
+// a pass widens none. Widening never brings anything closer, so no link ends up wider than it has
+// to be, and no layout of the same order is smaller.
+import ../memory/link
+import ./graph { Graph, Id, no_object }
+
+pub data Layout {
+  sequence: List<Id>,
+
+  // Each object's address, by id. A layout that's too large to use can go past 65,535.
+  addresses: List<i32>,
+
+  size: Size,
+}
+
+// A place in the layout while every link is one byte, and how many links come before it.
+data Place { address: i32, links_before: u16 }
+
+// A link's distance while every link is one byte, and how many links come before its target.
+data Span { distance: i32, links_before_target: u16 }
+
+pub fn Layout.plan(graph: Graph, take sequence: List<Id>) -> Layout {
+  var places = List.filled(graph.objects.size, Place { address: 0, links_before: 0 })
+  var narrow_size = 0, link_count = 0
+  for id in sequence {
+    object = graph.objects[id]
+    places[id] = Place { address: i32(narrow_size), links_before: u16(link_count) }
+    narrow_size += Int(object.body_size) + object.link_count
+    link_count += object.link_count
+  }
+
+  growth = widen(spans(graph, sequence, places))
+  addresses = places.map(place => place.address + growth[place.links_before])
+  Layout { sequence, addresses, size: narrow_size + growth[link_count] }
+}
+
+// Returns a span for each link, in the order that they'll be stored.
+fn spans(graph: Graph, sequence: [Id], places: [Place]) -> List<Span> {
+  var all = List<Span>()
+  for id in sequence {
+    var at = places[id].address + graph.objects[id].body_size
+    for target in graph.links(id) {
+      // An empty link spans nothing, so it stays at one byte.
+      end = if target == no_object {
+        Place { address: at, links_before: u16(all.size) }
+      } else {
+        places[target]
+      }
+
+      all.push(Span { distance: end.address - at, links_before_target: end.links_before })
+      at += 1
+    }
+  }
+
+  all
+}
+
+// Returns a list whose item n is how many bytes the first n links grow by.
+fn widen(links: [Span]) -> List<i32> {
+  var growth = List.filled(links.size + 1, i32(0)), next = copy growth
+  loop {
+    var total = 0
+    for i, span in links {
+      distance = Int(span.distance) + growth[span.links_before_target] - growth[i]
+      total += link.width_for(distance) - 1
+      next[i + 1] = i32(total)
+    }
+
+    // No link ever narrows, so the same total means the same widths.
+    if total == growth[links.size] { return growth }
+    swap(edit growth, edit next)
+  }
+}
