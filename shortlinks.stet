@@ -5,6 +5,7 @@ pub module
 
 import ./collector/graph { Graph, Id, no_object }
 import ./collector/layout { Layout }
+import ./collector/order
 import ./collector/pack
 import ./memory/block { Address, Block }
 
@@ -51,12 +52,18 @@ pub type TinyHeap {
 
 pub TinyHeap is Equal
 
+// The orders that a collection tries: current, depth_first, breadth_first and centered.
+pub type Order = order.Order
+
 // What a collection returns.
 pub type Packed {
   pub heap: TinyHeap,
 
   // This is negative if widening the links took more than the garbage and relay cells gave back.
   pub readonly bytes_saved: Int,
+
+  // The order that gave the smallest layout. In a tie, it's the first in Order.all.
+  pub readonly order: Order,
 
   old_generation: Int,
   id_at_old_address: List<Id>,
@@ -125,13 +132,14 @@ pub fn TinyHeap.set_link(edit self, object: Ref, slot: Int, target: Ref?) fails 
 // left as it is.
 pub fn TinyHeap.collect(self) -> Packed fails NoRoom {
   graph = Graph.trace(@block)
-  layout = Layout.plan(graph, graph.ids.filter(id => id != no_object))
+  layout = Layout.smallest(graph)
   if layout.size > @capacity() { fail NoRoom { needed: layout.size, capacity: @capacity() } }
 
   heap = TinyHeap { block: pack.write(@block, graph, layout), generation: @generation + 1 }
   Packed {
     bytes_saved: @used() - heap.used(),
     heap,
+    order: layout.order,
     old_generation: @generation,
     id_at_old_address: graph.ids,
     new_addresses: layout.addresses,

@@ -1,4 +1,4 @@
-// Works out where each object goes, given their order.
+// Works out where each object goes in each order, and chooses the smallest layout.
 //
 // A link's width depends on its distance, and its distance on the widths of the links that it
 // passes over. So every link starts at one byte, and each pass widens those that don't reach, until
@@ -6,8 +6,10 @@
 // to be, and no layout of the same order is smaller.
 import ../memory/link
 import ./graph { Graph, Id, no_object }
+import ./order { Order, arrange }
 
 pub data Layout {
+  order: Order,
   sequence: List<Id>,
 
   // Each object's address, by id. A layout that's too large to use can go past 65,535.
@@ -22,7 +24,18 @@ data Place { address: i32, links_before: u16 }
 // A link's distance while every link is one byte, and how many links come before its target.
 data Span { distance: i32, links_before_target: u16 }
 
-pub fn Layout.plan(graph: Graph, take sequence: List<Id>) -> Layout {
+pub fn Layout.smallest(graph: Graph) -> Layout {
+  var best = Layout.plan(graph, Order.all[0])
+  for order in Order.all[1..] {
+    layout = Layout.plan(graph, order)
+    if layout.size < best.size { best = layout }
+  }
+
+  best
+}
+
+fn Layout.plan(graph: Graph, order: Order) -> Layout {
+  sequence = arrange(graph, order)
   var places = List.filled(graph.objects.size, Place { address: 0, links_before: 0 })
   var narrow_size = 0, link_count = 0
   for id in sequence {
@@ -34,7 +47,7 @@ pub fn Layout.plan(graph: Graph, take sequence: List<Id>) -> Layout {
 
   growth = widen(spans(graph, sequence, places))
   addresses = places.map(place => place.address + growth[place.links_before])
-  Layout { sequence, addresses, size: narrow_size + growth[link_count] }
+  Layout { order, sequence, addresses, size: narrow_size + growth[link_count] }
 }
 
 // Returns a span for each link, in the order that they'll be stored.

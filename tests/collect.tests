@@ -1,5 +1,5 @@
 import random
-import shortlinks { TinyHeap }
+import shortlinks { Capacity, NoRoom, Ref, TinyHeap }
 import ./session { Session }
 
 fn zeros(size: Size) -> List<u8> { List.filled(size, u8(0)) }
@@ -52,4 +52,45 @@ test "every link reaches the same object, through rounds of edits and collection
     session.adopt(session.heap.collect())
     expect TinyHeap.load(session.heap.image(), session.heap.capacity()) succeeds
   }
+}
+
+test "in a tie the objects stay in their order" {
+  var heap = TinyHeap.new(100)
+  heap.set_root(heap.add("root", [heap.add("a"), heap.add("b")]))
+  packed = heap.collect()
+  expect packed.order == :current and packed.heap.image() == heap.image()
+}
+
+test "in a tie between new orders, the one that's listed first wins" {
+  var heap = TinyHeap.new(500)
+  large = heap.add(zeros(200))
+  small = heap.add("a", [heap.add("b")])
+  heap.set_root(heap.add("root", [small, large]))
+  packed = heap.collect()
+  expect packed.order == :depth_first and packed.bytes_saved == 1
+}
+
+// Every link of the root is at the end of a byte's reach, but the last, which has a relay cell.
+// Widening that one pushes all the others out of reach.
+fn brittle_heap(capacity: Capacity) -> TinyHeap {
+  var heap = TinyHeap.new(capacity)
+  root = heap.add([], List<Ref?>.filled(118, none))
+  for slot in 0..118 {
+    heap.set_link(root, slot, heap.add(if slot == 116 { "x" } else { "" }))
+  }
+
+  heap.set_root(root)
+  expect heap.used() == 246 and heap.relay_count() == 1
+  heap
+}
+
+test "if no layout fits, the heap is left as it was" {
+  heap = brittle_heap(each(246, 301))
+  expect heap.collect() fails NoRoom { needed: 302, .. }
+  expect heap == brittle_heap(heap.capacity())
+}
+
+test "a layout that just fits is used, even if the heap grows" {
+  packed = brittle_heap(302).collect()
+  expect packed.heap.used() == 302 and packed.bytes_saved == -56 and packed.heap.relay_count() == 0
 }
