@@ -1,9 +1,7 @@
-// Makes the same random edits to a heap and to a plain list of objects.
+// Makes the same edits and collections in a heap and in a plain list of objects.
 import random
-import shortlinks { Capacity, Packed, Ref, TinyHeap }
-
-// A link is the position of its target in the list.
-pub data Object { data: List<u8>, links: List<Int?> }
+import shortlinks { Capacity, NoRoom, Order, Ref, TinyHeap }
+import ./plain { Object }
 
 pub data Session {
   heap: TinyHeap,
@@ -77,39 +75,32 @@ pub fn Session.expect_agreement(self) {
   }
 }
 
-// Returns the objects that the root reaches, breadth first.
-pub fn Session.reachable(self) -> List<Int> {
-  var found = Set<Int>(), done = 0
-  if @root is some(root) { found.add(root) }
-  var queue = found.keys()
-  while done < queue.size {
-    for target in @objects[queue[done]].links {
-      if target is some(object) and not found.has(object) {
-        found.add(object)
-        queue.push(object)
-      }
-    }
-
-    done += 1
+// Collects both sides, and carries on with the packed heap. Returns the order that won, or none if
+// no layout fit.
+pub fn Session.collect(edit self) -> Order? {
+  expected = plain.collect(@objects, @root)
+  capacity = @heap.capacity()
+  if expected.size > capacity {
+    expect @heap.collect() fails NoRoom { needed: expected.size, capacity }
+    return none
   }
 
-  queue
-}
+  packed = @heap.collect()
+  expect packed.order == expected.order and packed.heap.image() == expected.image
+  expect packed.heap.relay_count() == 0 and packed.heap.capacity() == capacity
+  expect packed.bytes_saved == @heap.used() - expected.size
 
-// Carries on with the packed heap, which has to have kept exactly the reachable objects.
-pub fn Session.adopt(edit self, packed: Packed) {
-  kept = @reachable()
+  // Only widening a link that had a relay cell can make a heap grow.
+  expect packed.bytes_saved >= 0 or @heap.relay_count() > 0
+
+  kept = expected.sequence
   for i, old_ref in @refs {
     expect (packed.moved(old_ref) is not none) == kept.has(i)
     expect packed.heap.data(old_ref) fails :stale_ref
   }
 
-  expect packed.heap.relay_count() == 0 and packed.heap.capacity() == @heap.capacity()
-  expect packed.bytes_saved == @heap.used() - packed.heap.used()
-
-  new_refs = @refs.map(old_ref => packed.moved(old_ref))
   @heap = packed.heap
-  @refs = kept.filter_map(i => new_refs[i])
+  @refs = kept.filter_map(i => packed.moved(@refs[i]))
   @root = @root.map(root => kept.find(root) else panic("the root is reachable"))
   @objects = kept.map(i => Object {
     data: @objects[i].data,
@@ -117,4 +108,5 @@ pub fn Session.adopt(edit self, packed: Packed) {
   })
 
   @expect_agreement()
+  packed.order
 }
