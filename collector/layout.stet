@@ -25,16 +25,19 @@ data Place { address: i32, links_before: u16 }
 data Span { distance: i32, links_before_target: u16 }
 
 pub fn Layout.smallest(graph: Graph) -> Layout {
-  var best = Layout.plan(graph, Order.all[0])
+  narrow_size = graph.objects.sum(object => Int(object.body_size)) + graph.targets.size
+  var best = Layout.plan(graph, Order.all[0], Int.max_value()) else panic("it has no size to beat")
   for order in Order.all[1..] {
-    layout = Layout.plan(graph, order)
-    if layout.size < best.size { best = layout }
+    // If every link is one byte, nothing can be smaller.
+    if best.size == narrow_size { break }
+    if Layout.plan(graph, order, best.size) is some(layout) { best = layout }
   }
 
   best
 }
 
-fn Layout.plan(graph: Graph, order: Order) -> Layout {
+// Returns none as soon as it's clear that the layout won't be smaller than size_to_beat.
+fn Layout.plan(graph: Graph, order: Order, size_to_beat: Int) -> Layout? {
   sequence = arrange(graph, order)
   var places = List.filled(graph.objects.size, Place { address: 0, links_before: 0 })
   var narrow_size = 0, link_count = 0
@@ -45,25 +48,26 @@ fn Layout.plan(graph: Graph, order: Order) -> Layout {
     link_count += object.link_count
   }
 
-  growth = widen(spans(graph, sequence, places))
+  growth = try widen(spans(graph, sequence, places), size_to_beat - narrow_size)
   addresses = places.map(place => place.address + growth[place.links_before])
   Layout { order, sequence, addresses, size: narrow_size + growth[link_count] }
 }
 
 // Returns a span for each link, in the order that they'll be stored.
 fn spans(graph: Graph, sequence: [Id], places: [Place]) -> List<Span> {
-  var all = List<Span>()
+  var all = List.filled(graph.targets.size, Span { distance: 0, links_before_target: 0 }), n = 0
   for id in sequence {
     var at = places[id].address + graph.objects[id].body_size
     for target in graph.links(id) {
       // An empty link spans nothing, so it stays at one byte.
       end = if target == no_object {
-        Place { address: at, links_before: u16(all.size) }
+        Place { address: at, links_before: u16(n) }
       } else {
         places[target]
       }
 
-      all.push(Span { distance: end.address - at, links_before_target: end.links_before })
+      all[n] = Span { distance: end.address - at, links_before_target: end.links_before }
+      n += 1
       at += 1
     }
   }
@@ -71,8 +75,9 @@ fn spans(graph: Graph, sequence: [Id], places: [Place]) -> List<Span> {
   all
 }
 
-// Returns a list whose item n is how many bytes the first n links grow by.
-fn widen(links: [Span]) -> List<i32> {
+// Returns a list whose item n is how many bytes the first n links grow by, or none if they all grow
+// by total_to_beat or more.
+fn widen(links: [Span], total_to_beat: Int) -> List<i32>? {
   var growth = List.filled(links.size + 1, i32(0)), next = copy growth
   loop {
     var total = 0
@@ -81,6 +86,8 @@ fn widen(links: [Span]) -> List<i32> {
       total += link.width_for(distance) - 1
       next[i + 1] = i32(total)
     }
+
+    if total >= total_to_beat { return none }
 
     // No link ever narrows, so the same total means the same widths.
     if total == growth[links.size] { return growth }

@@ -65,7 +65,7 @@ fn centered(graph: Graph) -> List<Id> {
     family = families[id]
     children.clear()
     for child in family.first_child..family.children_end { children.push(Id(child)) }
-    children.sort_by(child => -Int(families[child].bytes))
+    children.sort_by_int(child => -Int(families[child].bytes))
 
     var low = family.start, high = family.start + family.members
     var goes_after = family.is_after_parent
