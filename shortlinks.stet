@@ -49,6 +49,9 @@ pub type TinyHeap {
   // How many collections the heap has been through since it was made or loaded.
   generation: Int = 0,
 }
+  claim every pub method {
+    @generation == old @generation and @capacity() == (old self).capacity()
+  }
 
 pub TinyHeap is Equal
 
@@ -92,45 +95,78 @@ pub fn TinyHeap.relay_count(self) -> Size { @block.cell_count() }
 pub fn TinyHeap.root(self) -> Ref? { @block.root.map(address => @ref_to(address)) }
 
 pub fn TinyHeap.set_root(edit self, object: Ref?) fails Refusal {
+  claim if fails { identical(self, old self) }
+  claim if object is some(found) and not @is_recent(found) { fails }
+  claim if succeeds { @root() == object }
+  claim never allocates
+
   @block.root = @address_of_any(object)
 }
 
 // Adds an object. Its data's size and its number of links never change.
 pub fn TinyHeap.add(edit self, data: [u8], links: [Ref?] = []) -> Ref fails Refusal {
+  claim if fails { identical(self, old self) }
+  claim if links.any(link => link is some(found) and not @is_recent(found)) { fails }
+  claim never allocates
+
   for target in links { _ = @address_of_any(target) }
   address = @block.add(data, links.size, slot => links[slot]?.address) else fail :full
   @ref_to(address)
 }
 
 pub fn TinyHeap.data(self, object: Ref) -> [u8] fails Refusal {
+  claim if not @is_recent(object) { fails }
+  claim never allocates
+
   parts = @block.parts(@address_of(object))
   @block.bytes[parts.data_start..parts.links_start]
 }
 
 // Overwrites part of an object's data.
 pub fn TinyHeap.set_data(edit self, object: Ref, offset: Int, data: [u8]) fails Refusal {
+  claim if fails { identical(self, old self) }
+  claim if not @is_recent(object) { fails }
+  claim never allocates
+
   if not 0 <= offset <= @data(object).size - data.size { fail :outside_data }
   @block.set_data(object.address, offset, data)
 }
 
 pub fn TinyHeap.link_count(self, object: Ref) -> Size fails Refusal {
+  claim if not @is_recent(object) { fails }
+  claim never allocates
+
   @block.parts(@address_of(object)).link_count
 }
 
 // Returns the target of one of an object's links, or none if that link is empty.
 pub fn TinyHeap.link(self, object: Ref, slot: Int) -> Ref? fails Refusal {
+  claim if not @is_recent(object) { fails }
+  claim never allocates
+
   @block.target(@find_link(object, slot)).map(address => @ref_to(address))
 }
 
 // Points one of an object's links to a new target, or empties it. If the link is too narrow to
 // reach that far, it goes through a relay cell until it's set again or the heap is collected.
 pub fn TinyHeap.set_link(edit self, object: Ref, slot: Int, target: Ref?) fails Refusal {
+  claim if fails { identical(self, old self) }
+  claim if not @is_recent(object) or (target is some(found) and not @is_recent(found)) { fails }
+  claim never allocates
+
   if not @block.set_target(@find_link(object, slot), @address_of_any(target)) { fail :full }
 }
 
 // Returns a new heap with just the objects that the root reaches, and no relay cells. This one is
 // left as it is.
 pub fn TinyHeap.collect(self) -> Packed fails NoRoom {
+  claim if succeeds {
+    result.heap.relay_count() == 0 and result.heap.capacity() == @capacity()
+  }
+
+  claim if succeeds { result.bytes_saved == @used() - result.heap.used() }
+  claim if succeeds { result.heap.generation > @generation }
+
   graph = Graph.trace(@block)
   layout = Layout.smallest(graph)
   if layout.size > @capacity() { fail NoRoom { needed: layout.size, capacity: @capacity() } }
@@ -167,3 +203,6 @@ fn TinyHeap.address_of(self, object: Ref) -> Address fails Refusal {
 }
 
 fn TinyHeap.address_of_any(self, object: Ref?) -> Address? fails Refusal { @address_of(try object) }
+
+// Whether the reference was made since the last collection.
+spec fn TinyHeap.is_recent(self, object: Ref) -> Bool { object.generation == @generation }

@@ -78,19 +78,33 @@ fn spans(graph: Graph, sequence: [Id], places: [Place]) -> List<Span> {
 // Returns a list whose item n is how many bytes the first n links grow by, or none if they all grow
 // by total_to_beat or more.
 fn widen(links: [Span], total_to_beat: Int) -> List<i32>? {
+  // Each link ends up just as wide as its final distance calls for.
+  claim if result is some(final) {
+    every i in 0..links.size { width(final, i) == needed_width(links, final, i) }
+  }
+
   var growth = List.filled(links.size + 1, i32(0)), next = copy growth
   loop {
+    invariant growth.size == next.size == links.size + 1 and growth[0] == next[0] == 0
+
     var total = 0
     for i, span in links {
+      invariant next.size == links.size + 1 and next[0] == 0 and next[i] == total
+      invariant every done in 0..i { width(next, done) == needed_width(links, growth, done) }
+
       distance = Int(span.distance) + growth[span.links_before_target] - growth[i]
       total += link.width_for(distance) - 1
       next[i + 1] = i32(total)
     }
 
     if total >= total_to_beat { return none }
-
-    // No link ever narrows, so the same total means the same widths.
-    if total == growth[links.size] { return growth }
+    if next == growth { return growth }
     swap(edit growth, edit next)
   }
+}
+
+spec fn width(growth: [i32], i: Int) -> Int { 1 + growth[i + 1] - growth[i] }
+
+spec fn needed_width(links: [Span], growth: [i32], i: Int) -> Int {
+  link.width_for(links[i].distance + growth[links[i].links_before_target] - growth[i])
 }
