@@ -3,6 +3,7 @@
 
 pub module
 
+import crc
 import ./collector/graph { Graph, Id, no_object }
 import ./collector/layout { Layout }
 import ./collector/order
@@ -46,7 +47,7 @@ pub type BadImage = block.BadImage
 pub type TinyHeap {
   block: Block,
 
-  // How many collections the heap has been through since it was made or loaded.
+  // Each collection adds one, so that the references from before it are refused.
   generation: Int = 0,
 }
   claim every pub method {
@@ -78,9 +79,14 @@ pub fn TinyHeap.new(capacity: Capacity) -> TinyHeap { TinyHeap { block: Block.ne
 // Returns the heap as bytes to save: six of them, and then the ones that are used.
 pub fn TinyHeap.image(self) -> List<u8> { @block.image() }
 
-// Reads an image back, into a heap of any capacity that can hold it.
+// Reads an image back, into a heap of any capacity that can hold it. It's a new heap, so get its
+// references from its root.
 pub fn TinyHeap.load(image: [u8], capacity: Capacity) -> TinyHeap fails BadImage {
-  TinyHeap { block: Block.load(image, capacity) }
+  claim never panics
+
+  // Starting again from 0 would revive references from before the last collection.
+  generation = (Int(crc.crc32(0, image)) + 1) << 30
+  TinyHeap { block: Block.load(image, capacity), generation }
 }
 
 pub fn TinyHeap.capacity(self) -> Capacity { @block.bytes.size }

@@ -1,3 +1,6 @@
+import random
+import ./tests/session { Session }
+
 fn zeros(size: Size) -> List<u8> { List.filled(size, u8(0)) }
 
 test "an object reads back as it was added" {
@@ -90,4 +93,12 @@ test "a full heap refuses a new relay cell, but reuses one and takes one back" {
   expect heap.link(source, 0) == source and heap.relay_count() == 0
   heap.set_link(source, 0, none)
   expect heap == unedited
+}
+
+test "an edited heap loads back with the same memory" (seed: u32) {
+  var rng = random.new(seed), session = Session.new(each(60, 500, 4096))
+  for _ in 0..10 {
+    for _ in 0..session.heap.capacity() / 60 + 5 { session.edit_at_random(edit rng) }
+    expect TinyHeap.load(session.heap.image(), session.heap.capacity()).block == session.heap.block
+  }
 }

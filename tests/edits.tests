@@ -1,5 +1,4 @@
 import random
-import shortlinks { TinyHeap }
 import ./session { Session }
 
 test "edits agree with a plain list of objects" (seed: u32) {
@@ -7,7 +6,6 @@ test "edits agree with a plain list of objects" (seed: u32) {
   for _ in 0..10 {
     for _ in 0..session.heap.capacity() / 60 + 5 { session.edit_at_random(edit rng) }
     session.expect_agreement()
-    expect TinyHeap.load(session.heap.image(), session.heap.capacity()) == session.heap
   }
 
   // Emptying every link gives every relay cell back.

@@ -36,3 +36,15 @@ test "an unsound image is refused, with the address of the problem" {
   expect TinyHeap.load(sample_with(each(12, 14), 1), 100) fails :bad_link(2)
   expect TinyHeap.load(sample_with(8, 119), 100) fails :spare_relay_cell
 }
+
+test "a reference from before a collection is still refused after a save and a load" {
+  var heap = TinyHeap.new(100)
+  junk = heap.add("junk")
+  heap.set_root(heap.add("kept"))
+  loaded = TinyHeap.load(heap.image(), 100)
+  loaded_root = loaded.root() else panic("the root was saved")
+
+  // In the packed heap, the root has the address that the junk had.
+  reloaded = TinyHeap.load(loaded.collect().heap.image(), 100)
+  expect reloaded.data(each(junk, loaded_root)) fails :stale_ref
+}
