@@ -131,3 +131,21 @@ test "a layout that just fits is used, even if the heap grows" {
   packed = brittle_heap(302).collect()
   expect packed.heap.used() == 302 and packed.bytes_saved == -56 and packed.heap.relay_count() == 0
 }
+
+test "packing gives a link the fewest bytes, at the edge of each reach" {
+  (distance, width) = each((118, 1), (119, 2), (2047, 2), (2048, 3), (65_530, 3))
+
+  // A link to its own object is the same distance in every order.
+  var heap = TinyHeap.new(65_535)
+  object = heap.add(zeros(distance - 5), [none])
+  heap.set_root(object)
+  heap.set_link(object, 0, object)
+  packed = heap.collect().heap
+  root = packed.root() else panic("the root was kept")
+  expect packed.used() == distance + width and packed.link(root, 0) == root
+}
+
+test "a loaded header or link that's wider than it has to be is narrowed" {
+  heap = TinyHeap.load([0, 0, 0, 9, 0, 0, 255, 0, 1, 0, 1, 'a', 255, 0, 0], 9)
+  expect heap.collect().heap.image() == [0, 0, 0, 3, 0, 0, 0b001_00001, 'a', 119]
+}
