@@ -125,6 +125,8 @@ test "if no layout fits, the heap is left as it was" {
   heap = brittle_heap(each(246, 301))
   expect heap.collect() fails NoRoom { needed: 302, .. }
   expect heap == brittle_heap(heap.capacity())
+  expect "{NoRoom { needed: 302, capacity: 246 }}"
+    == "the packed heap needs 302 bytes, and has room for 246"
 }
 
 test "a layout that just fits is used, even if the heap grows" {

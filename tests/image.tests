@@ -12,6 +12,7 @@ fn sample_with(offset: Int, byte: u8) -> List<u8> {
 
 test "the format, worked by hand" {
   expect TinyHeap.new(100).image() == [255, 255, 0, 0, 0, 0]
+  expect TinyHeap.load([255, 255, 0, 0, 0, 0], 0).root() is none
 
   heap = TinyHeap.load(sample, each(9, 65_535))
   root = heap.root() else panic("the sample has a root")
@@ -29,6 +30,7 @@ test "an image of the wrong size is refused" {
 test "an unsound image is refused, with the address of the problem" {
   expect TinyHeap.load(sample_with(1, each(1, 5, 200)), 100) fails :bad_root
   expect TinyHeap.load(sample_with(9, each(2, 0b001_00001, 255)), 100) fails :bad_object(3)
+  expect TinyHeap.load([0, 0, 0, 3, 0, 0, 0b001_00000, 255, 0], 100) fails :bad_object(0)
   expect TinyHeap.load(sample_with(7, each(119 - 2, 119 + 1, 119 + 4)), 100) fails :bad_link(1)
 
   // A link has no cell, a cell names the wrong link or target, and a cell is left over.
