@@ -17,3 +17,11 @@
    was.
 5. An edit changes only what I asked it to, however far away the link's new target is.
 6. A reference from before a collection is refused, and never leads me to the wrong object.
+
+## Other rules
+- A heap has one root. With none, a collection drops everything.
+- A link that's empty when it's added or packed takes one byte, so setting it often takes a relay
+  cell.
+- A link gives its relay cell back when it's emptied or set to a target within reach. One that has a
+  cell can be set to any target, even in a full heap.
+- `load` refuses an image with bytes after its end, such as the rest of a flash page.
