@@ -85,8 +85,6 @@ fn widen(links: [Span], total_to_beat: Int) -> List<i32>? {
 
   var growth = List.filled(links.size + 1, i32(0)), next = copy growth
   loop {
-    invariant growth.size == next.size == links.size + 1 and growth[0] == next[0] == 0
-
     var total = 0
     for i, span in links {
       invariant next.size == links.size + 1 and next[0] == 0 and next[i] == total

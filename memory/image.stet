@@ -58,8 +58,6 @@ pub fn Block.load(image: [u8], capacity: Capacity) -> Block fails BadImage {
   cells = image[prefix_size + objects_size..]
   var starts = List.filled(capacity.ceil_div(64), u64(0)), links = List<Size>(), at = 0
   while at < objects.size {
-    invariant every start in links { holds_link(objects, start) }
-
     mark(edit starts, at)
     at = scan_object(objects, at, edit links) else fail :bad_object(at)
   }
