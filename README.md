@@ -55,7 +55,7 @@ The orders are `current`, `depth_first`, `breadth_first` and `centered`, which p
 The exact formats are at the top of each file in memory/.
 
 ## Speed and memory
-These are the times of one collection on one x86-64 core, from bench/main.stet.
+These are the best times of one collection on one x86-64 core, from bench/main.stet.
 
 | Shape | 4 KB heap | 64 KB heap |
 |-|-:|-:|
