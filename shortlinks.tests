@@ -42,13 +42,24 @@ test "a heap fills to its last byte, and no further" {
 }
 
 test "another heap's reference can't lead into the middle of an object" {
-  var heap = TinyHeap.new(100), other = TinyHeap.new(100)
+  // The two heaps start alike, so only its address gives the reference away.
+  var heap = TinyHeap.new(100)
+  layer = heap.add("base", [none])
+  var other = copy heap
   _ = heap.add("a long macro")
-  _ = other.add("a")
+  _ = other.add(zeros(each(1, 12, 50)))  // The next is inside the macro, just past it, or far past.
   foreign = other.add("b")
+
+  before = heap
   expect heap.data(foreign) fails :stale_ref
-  expect heap.add([], [foreign]) fails :stale_ref
+  expect heap.set_data(foreign, 0, []) fails :stale_ref
+  expect heap.link_count(foreign) fails :stale_ref
+  expect heap.link(foreign, 0) fails :stale_ref
+  expect heap.set_link(foreign, 0, layer) fails :stale_ref
+  expect heap.set_link(layer, 0, foreign) fails :stale_ref
+  expect heap.add([], [layer, foreign]) fails :stale_ref
   expect heap.set_root(foreign) fails :stale_ref
+  expect heap == before
 }
 
 test "data is overwritten in place, and only inside its object" {

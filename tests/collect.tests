@@ -45,6 +45,15 @@ test "an old reference is refused, even if an object has its address" {
   expect heap.add([], [junk]) fails :stale_ref
 }
 
+test "an object that was added after a collection isn't mistaken for its garbage" {
+  var heap = TinyHeap.new(100)
+  heap.set_root(heap.add("kept"))
+  packed = heap.collect()
+  late = heap.add("late")
+  later = heap.add("later")
+  expect packed.moved(each(late, later)) fails :stale_ref
+}
+
 test "every link reaches the same object, through rounds of edits and collections" (seed: u32) {
   var rng = random.new(seed), session = Session.new(each(60, 500, 4096))
   for _ in 0..3 {
