@@ -69,35 +69,11 @@ test "crowded heaps agree with the plain collector, and each order wins some" {
   var winners = Set<Order?>()
   for seed in 0..60 {
     var rng = random.new(seed), session = Session.new([400, 1500, 5000][seed % 3])
-    grow_until_full(edit session, edit rng)
+    session.grow_until_full(edit rng)
     winners.add(session.collect())
   }
 
   expect Order.all.all(order => winners.has(order))
-}
-
-// Hangs each new object on an empty link, and points some links at objects that are there already.
-fn grow_until_full(edit session: Session, edit rng: random.Rng) {
-  most_links = rng.between(1, 6)
-  most_data = rng.between(2, 40)
-  sharing = [0.0, 0.1, 0.5][rng.below(3)]
-  session.add([], [none])
-  session.set_root(0)
-  var vacant: List<(Int, Int)> = [(0, 0)]
-  loop {
-    object = session.objects.size
-    link_count = 1 + rng.below(most_links)
-    links = List.filled_by(link_count, slot => {
-      if slot > 0 and rng.chance(sharing) { some(rng.below(object)) } else { none }
-    })
-
-    session.add(rng.bytes(rng.below(most_data)), links) catch :full { return }
-    (parent, parent_slot) = vacant.swap_remove(rng.below(vacant.size))
-    session.set_link(parent, parent_slot, object) catch :full { return }
-    for slot, target in links {
-      if target is none { vacant.push((object, slot)) }
-    }
-  }
 }
 
 test "in a tie the objects stay in their order" {

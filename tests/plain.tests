@@ -12,23 +12,24 @@ pub fn collect(objects: [Object], root: Int?) -> Layout {
   first = root
     else return Layout { order: :current, sequence: [], size: 0, image: [255, 255, 0, 0, 0, 0] }
 
-  var by_level: List<Int> = [first], children = Map<Int, List<Int>>()
+  var by_level: List<Int> = [first], seen = Set.of([first]), children = Map<Int, List<Int>>()
   while children.size < by_level.size {
     parent = by_level[children.size]
     children[parent] = []
     for target in objects[parent].links.filter_map(target => target) {
-      if not by_level.has(target) {
+      if not seen.has(target) {
+        seen.add(target)
         by_level.push(target)
         children[parent].push(target)
       }
     }
   }
 
-  var by_depth = List<Int>()
+  var by_depth = Set<Int>()
   descend(objects, first, edit by_depth)
   layouts = [
     lay_out(objects, first, :current, by_level.sorted()),
-    lay_out(objects, first, :depth_first, by_depth),
+    lay_out(objects, first, :depth_first, by_depth.keys()),
     lay_out(objects, first, :breadth_first, by_level),
     lay_out(objects, first, :centered, center(objects, children, first)),
   ]
@@ -37,9 +38,10 @@ pub fn collect(objects: [Object], root: Int?) -> Layout {
   smallest else panic("one is smallest")
 }
 
-fn descend(objects: [Object], object: Int, edit sequence: List<Int>) {
+// A Set keeps the order that its items were added in.
+fn descend(objects: [Object], object: Int, edit sequence: Set<Int>) {
   if sequence.has(object) { return }
-  sequence.push(object)
+  sequence.add(object)
   for target in objects[object].links.filter_map(target => target) {
     descend(objects, target, edit sequence)
   }
@@ -58,7 +60,7 @@ fn center(objects: [Object], children: Map<Int, List<Int>>, head: Int) -> List<I
   left + [head] + right
 }
 
-// Widens a link by one byte at a time, until none is out of reach.
+// Widens a link by one byte at a time, until none that can be widened is out of reach.
 fn lay_out(objects: [Object], root: Int, order: Order, sequence: [Int]) -> Layout {
   targets = sequence.flat_map(i => copy objects[i].links)
   var widths = List.filled(targets.size, 1)
@@ -80,13 +82,17 @@ fn lay_out(objects: [Object], root: Int, order: Order, sequence: [Int]) -> Layou
       (reach, zero_code) = [(118, 119), (2047, 0xf600), (65_535, 0xff_0000)][widths[n] - 1]
       if distance.abs() <= reach {
         bytes[at..at + widths[n]].copy_from(u32(zero_code + distance).be_bytes()[4 - widths[n]..])
-      } else {
+      } else if widths[n] < 3 {
         widths[n] += 1
         all_fit = false
       }
     }
 
     if all_fit {
+      if bytes.size > 65_535 {
+        return Layout { order, sequence, size: bytes.size, image: [] }
+      }
+
       image = concat([u16(addresses[root]).be_bytes(), u16(bytes.size).be_bytes(), [0, 0], bytes])
       return Layout { order, sequence, size: bytes.size, image }
     }

@@ -66,6 +66,30 @@ fn Session.pick_target(self, edit rng: random.Rng) -> Int? {
   @objects.size - 1 - rng.below(among)
 }
 
+// Hangs each new object on an empty link, and points some links at objects that are there already.
+pub fn Session.grow_until_full(edit self, edit rng: random.Rng) {
+  most_links = rng.between(1, 6)
+  most_data = rng.between(2, 40)
+  sharing = [0.0, 0.1, 0.5][rng.below(3)]
+  @add([], [none])
+  @set_root(0)
+  var vacant: List<(Int, Int)> = [(0, 0)]
+  loop {
+    object = @objects.size
+    link_count = 1 + rng.below(most_links)
+    links = List.filled_by(link_count, slot => {
+      if slot > 0 and rng.chance(sharing) { some(rng.below(object)) } else { none }
+    })
+
+    @add(rng.bytes(rng.below(most_data)), links) catch :full { return }
+    (parent, parent_slot) = vacant.swap_remove(rng.below(vacant.size))
+    @set_link(parent, parent_slot, object) catch :full { return }
+    for slot, target in links {
+      if target is none { vacant.push((object, slot)) }
+    }
+  }
+}
+
 pub fn Session.expect_agreement(self) {
   expect @heap.root() == @ref_to(@root) and @heap.used() <= @heap.capacity()
   expect Set.of(@refs).size == @refs.size
@@ -94,17 +118,18 @@ pub fn Session.collect(edit self) -> Order? {
   expect packed.bytes_saved >= 0 or @heap.relay_count() > 0
 
   kept = expected.sequence
+  new_position = Map.of_pairs(List.filled_by(kept.size, n => (kept[n], n)))
   for i, old_ref in @refs {
-    expect (packed.moved(old_ref) is not none) == kept.has(i)
+    expect (packed.moved(old_ref) is not none) == new_position.has(i)
     expect packed.heap.data(old_ref) fails :stale_ref
   }
 
   @heap = packed.heap
   @refs = kept.filter_map(i => packed.moved(@refs[i]))
-  @root = @root.map(root => kept.find(root) else panic("the root is reachable"))
+  @root = @root.map(root => new_position[root])
   @objects = kept.map(i => Object {
     data: @objects[i].data,
-    links: @objects[i].links.map(target => kept.find(try target)),
+    links: @objects[i].links.map(target => target.map(found => new_position[found])),
   })
 
   @expect_agreement()
