@@ -37,7 +37,7 @@ demo/main.stet is a longer program, which also shows a relay cell and a restore.
 | `packed.moved(object)` | Turns a `Ref` from before the collection into a new one, or `none` if its object was garbage. |
 | `image()`, `TinyHeap.load(image, capacity)` | Turn a heap into bytes to save, and back. `load` refuses an unsound image, but there's no checksum. |
 
-An edit that has no room fails with `:full`, and nothing is collected unless you ask. A `Ref` from before a collection fails with `:stale_ref`. Use one only with the heap that it came from, since in another it may find some other object.
+An edit that has no room fails with `:full`, and nothing is collected unless you ask. A `Ref` from before a collection fails with `:stale_ref`. Use one only with the heap that it came from. Other heaps refuse it too, by a 64-bit hash, except for a copy or another load of the same image. There it finds the same object, if both began with that. A `Ref` to an object that was added later is refused only if the first objects that the two added (since they were made, loaded or packed) differ, and otherwise **may find some other object**.
 
 ## How it's stored
 An object is a header, its data and its links. The header is one byte for up to 7 links and 31 bytes of data (but not both at once), and otherwise five.
@@ -81,6 +81,7 @@ These are checked as the program runs: objects and relay cells stay within the c
 - After packing, every link reaches the same object with the same data, and just the reachable objects are kept.
 - The smallest layout wins, ties go to the earliest order, and a collection fails only if none fits.
 - An edit changes only what it's asked to, with or without a relay cell.
-- An image loads back as it was saved, and an unsound one is refused. A loaded heap refuses older references by a 32-bit hash of its image.
+- An image loads back as it was saved, and an unsound one is refused.
+- A reference from another heap is refused, as far as is said above.
 
 Random edits are compared with a plain list of objects, and packed heaps with a plain collector's, byte for byte. test/largest.stet packs five shapes of heap at the largest capacity.

@@ -3,19 +3,19 @@
 
 pub module
 
-import crc
 import ./collector/graph { Graph, Id, no_object }
 import ./collector/layout { Layout }
 import ./collector/order
 import ./collector/pack
 import ./memory/block { Address, Block }
+import ./memory/stamps { Stamp, Stamps }
 
 // A heap's size in bytes, which is at most 65,535 because that's how far a link can reach.
 pub type Capacity = block.Capacity
 
-// Refers to an object until the next collection. Nothing ties it to one heap, so use it only with
-// the heap that it came from.
-pub type Ref { address: Address, generation: Int }
+// Refers to an object until the next collection. Use it only with the heap that it came from, since
+// two heaps that began alike can't always tell their references apart.
+pub type Ref { address: Address, stamp: Stamp }
 
 pub Ref is Equal
 
@@ -44,14 +44,9 @@ pub NoRoom is Shown {
 pub type BadImage = block.BadImage
 
 // Each object has some bytes of data and some links, which are numbered from 0.
-pub type TinyHeap {
-  block: Block,
-
-  // Each collection adds one, so that the references from before it are refused.
-  generation: Int = 0,
-}
+pub type TinyHeap { block: Block, stamps: Stamps }
   claim every pub method {
-    @generation == old @generation and @capacity() == (old self).capacity()
+    @stamps.generation == old @stamps.generation and @capacity() == (old self).capacity()
   }
 
 pub TinyHeap is Equal
@@ -69,12 +64,16 @@ pub type Packed {
   // The order that gave the smallest layout. In a tie, it's the first in Order.all.
   pub readonly order: Order,
 
-  old_generation: Int,
+  old_stamps: Stamps,
+  new_stamps: Stamps,
   id_at_old_address: List<Id>,
   new_addresses: List<i32>,
 }
 
-pub fn TinyHeap.new(capacity: Capacity) -> TinyHeap { TinyHeap { block: Block.new(capacity) } }
+pub fn TinyHeap.new(capacity: Capacity) -> TinyHeap {
+  empty = Block.new(capacity)
+  TinyHeap { stamps: Stamps.new(empty.image(), 0), block: empty }
+}
 
 // Returns the heap as bytes to save: six of them, and then the ones that are used.
 pub fn TinyHeap.image(self) -> List<u8> { @block.image() }
@@ -84,9 +83,8 @@ pub fn TinyHeap.image(self) -> List<u8> { @block.image() }
 pub fn TinyHeap.load(image: [u8], capacity: Capacity) -> TinyHeap fails BadImage {
   claim never panics
 
-  // Starting again from 0 would revive references from before the last collection.
-  generation = (Int(crc.crc32(0, image)) + 1) << 30
-  TinyHeap { block: Block.load(image, capacity), generation }
+  loaded = Block.load(image, capacity)
+  TinyHeap { stamps: Stamps.new(image, loaded.objects_end), block: loaded }
 }
 
 pub fn TinyHeap.capacity(self) -> Capacity { @block.bytes.size }
@@ -102,7 +100,7 @@ pub fn TinyHeap.root(self) -> Ref? { @block.root.map(address => @ref_to(address)
 
 pub fn TinyHeap.set_root(edit self, object: Ref?) fails Refusal {
   claim if fails { identical(self, old self) }
-  claim if object is some(found) and not @is_recent(found) { fails }
+  claim if object is some(found) and not (old self).has(found) { fails }
   claim if succeeds { @root() == object }
   claim never allocates
 
@@ -112,16 +110,17 @@ pub fn TinyHeap.set_root(edit self, object: Ref?) fails Refusal {
 // Adds an object. Its data's size and its number of links never change.
 pub fn TinyHeap.add(edit self, data: [u8], links: [Ref?] = []) -> Ref fails Refusal {
   claim if fails { identical(self, old self) }
-  claim if links.any(link => link is some(found) and not @is_recent(found)) { fails }
+  claim if links.any(link => link is some(found) and not (old self).has(found)) { fails }
   claim never allocates
 
   for target in links { _ = @address_of_any(target) }
   address = @block.add(data, links.size, slot => links[slot]?.address) else fail :full
+  @stamps.note_added(address, @block.bytes[address..@block.objects_end])
   @ref_to(address)
 }
 
 pub fn TinyHeap.data(self, object: Ref) -> [u8] fails Refusal {
-  claim if not @is_recent(object) { fails }
+  claim if not @has(object) { fails }
   claim never allocates
 
   parts = @block.parts(@address_of(object))
@@ -131,7 +130,7 @@ pub fn TinyHeap.data(self, object: Ref) -> [u8] fails Refusal {
 // Overwrites part of an object's data.
 pub fn TinyHeap.set_data(edit self, object: Ref, offset: Int, data: [u8]) fails Refusal {
   claim if fails { identical(self, old self) }
-  claim if not @is_recent(object) { fails }
+  claim if not (old self).has(object) { fails }
   claim never allocates
 
   if not 0 <= offset <= @data(object).size - data.size { fail :outside_data }
@@ -139,7 +138,7 @@ pub fn TinyHeap.set_data(edit self, object: Ref, offset: Int, data: [u8]) fails 
 }
 
 pub fn TinyHeap.link_count(self, object: Ref) -> Size fails Refusal {
-  claim if not @is_recent(object) { fails }
+  claim if not @has(object) { fails }
   claim never allocates
 
   @block.parts(@address_of(object)).link_count
@@ -147,7 +146,7 @@ pub fn TinyHeap.link_count(self, object: Ref) -> Size fails Refusal {
 
 // Returns the target of one of an object's links, or none if that link is empty.
 pub fn TinyHeap.link(self, object: Ref, slot: Int) -> Ref? fails Refusal {
-  claim if not @is_recent(object) { fails }
+  claim if not @has(object) { fails }
   claim never allocates
 
   @block.target(@find_link(object, slot)).map(address => @ref_to(address))
@@ -157,7 +156,10 @@ pub fn TinyHeap.link(self, object: Ref, slot: Int) -> Ref? fails Refusal {
 // reach that far, it goes through a relay cell until it's set again or the heap is collected.
 pub fn TinyHeap.set_link(edit self, object: Ref, slot: Int, target: Ref?) fails Refusal {
   claim if fails { identical(self, old self) }
-  claim if not @is_recent(object) or (target is some(found) and not @is_recent(found)) { fails }
+  claim if not (old self).has(object) or (target is some(found) and not (old self).has(found)) {
+    fails
+  }
+
   claim never allocates
 
   if not @block.set_target(@find_link(object, slot), @address_of_any(target)) { fail :full }
@@ -171,18 +173,20 @@ pub fn TinyHeap.collect(self) -> Packed fails NoRoom {
   }
 
   claim if succeeds { result.bytes_saved == @used() - result.heap.used() }
-  claim if succeeds { result.heap.generation > @generation }
+  claim if succeeds { result.heap.stamps.generation > @stamps.generation }
 
   graph = Graph.trace(@block)
   layout = Layout.smallest(graph)
   if layout.size > @capacity() { fail NoRoom { needed: layout.size, capacity: @capacity() } }
 
-  heap = TinyHeap { block: pack.write(@block, graph, layout), generation: @generation + 1 }
+  new_stamps = @stamps.next(@image(), layout.size)
+  heap = TinyHeap { block: pack.write(@block, graph, layout), stamps: new_stamps }
   Packed {
     bytes_saved: @used() - heap.used(),
     heap,
     order: layout.order,
-    old_generation: @generation,
+    old_stamps: @stamps,
+    new_stamps,
     id_at_old_address: graph.ids,
     new_addresses: layout.addresses,
   }
@@ -191,24 +195,26 @@ pub fn TinyHeap.collect(self) -> Packed fails NoRoom {
 // Turns a reference from the heap that was collected into one for the packed heap. Returns none if
 // its object wasn't kept.
 pub fn Packed.moved(self, object: Ref) -> Ref? fails Refusal {
-  if object.generation != @old_generation { fail :stale_ref }
+  if object.stamp != @old_stamps.at(object.address) { fail :stale_ref }
   id = @id_at_old_address.get(object.address) else fail :stale_ref
   if id == no_object { return none }
-  Ref { address: Address(@new_addresses[id]), generation: @old_generation + 1 }
+  address = Address(@new_addresses[id])
+  Ref { address, stamp: @new_stamps.at(address) }
 }
 
 fn TinyHeap.find_link(self, object: Ref, slot: Int) -> Address fails Refusal {
   @block.find_link(@address_of(object), slot) else fail :no_such_link
 }
 
-fn TinyHeap.ref_to(self, address: Address) -> Ref { Ref { address, generation: @generation } }
+fn TinyHeap.ref_to(self, address: Address) -> Ref { Ref { address, stamp: @stamps.at(address) } }
 
 fn TinyHeap.address_of(self, object: Ref) -> Address fails Refusal {
-  if object.generation != @generation or not @block.has_object(object.address) { fail :stale_ref }
+  if not @has(object) { fail :stale_ref }
   object.address
 }
 
 fn TinyHeap.address_of_any(self, object: Ref?) -> Address? fails Refusal { @address_of(try object) }
 
-// Whether the reference was made since the last collection.
-spec fn TinyHeap.is_recent(self, object: Ref) -> Bool { object.generation == @generation }
+fn TinyHeap.has(self, object: Ref) -> Bool {
+  object.stamp == @stamps.at(object.address) and @block.has_object(object.address)
+}

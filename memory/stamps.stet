@@ -1,0 +1,47 @@
+// Tells a heap's references from those of another heap that has an object at the same address.
+//
+// Counting collections isn't enough, since heaps branch: an image can be loaded twice, and a heap
+// can be edited and collected again. So a reference also has a 64-bit hash of where its heap came
+// from. If its object was added since, that takes in the first object that was added too. A hash
+// for each object would tell any two branches apart, but could be larger than the heap.
+import crc
+
+pub data Stamp { generation: Int, hash: u64 }
+
+pub type Stamps {
+  // Each collection adds one.
+  pub readonly generation: Int,
+
+  // The objects below this address were there when the heap was loaded or packed.
+  inherited_size: Size,
+  inherited_hash: u64,
+  added_hash: u64,
+}
+
+pub Stamps is Equal
+
+// Returns the stamps of a heap that starts from this image.
+pub fn Stamps.new(image: [u8], objects_size: Size) -> Stamps {
+  hash = crc.crc64(0, image)
+  Stamps { generation: 0, inherited_size: objects_size, inherited_hash: hash, added_hash: hash }
+}
+
+// Returns the stamps of the heap that's packed from this one, given this one's image.
+pub fn Stamps.next(self, image: [u8], packed_size: Size) -> Stamps {
+  hash = crc.crc64(@added_hash, image)
+  Stamps {
+    generation: @generation + 1,
+    inherited_size: packed_size,
+    inherited_hash: hash,
+    added_hash: hash,
+  }
+}
+
+pub fn Stamps.at(self, address: Size) -> Stamp {
+  hash = if address < @inherited_size { @inherited_hash } else { @added_hash }
+  Stamp { generation: @generation, hash }
+}
+
+pub fn Stamps.note_added(edit self, address: Size, object: [u8]) {
+  if address == @inherited_size { @added_hash = crc.crc64(@inherited_hash, object) }
+}

@@ -1,0 +1,75 @@
+// Heaps that branch from the same image or the same heap have objects at the same addresses.
+import shortlinks { TinyHeap }
+
+fn two_macros() -> TinyHeap {
+  var heap = TinyHeap.new(100)
+  heap.set_root(heap.add("root", [heap.add("AAAA"), heap.add("BBBB")]))
+  heap
+}
+
+test "an image that's loaded again refuses a reference to what was added the first time" {
+  image = two_macros().image()
+  var heap = TinyHeap.load(image, 100)
+  kept = heap.add("XXXX")
+  kept_later = heap.add("same")
+  heap = heap.collect().heap
+
+  heap = TinyHeap.load(image, 100)
+  _ = heap.add("YYYY")
+  _ = heap.add("same")
+  expect heap.data(each(kept, kept_later)) fails :stale_ref
+}
+
+test "a heap that's edited and collected again refuses the first result's references" {
+  var heap = two_macros()
+  root = heap.root() else panic("it has a root")
+  a = heap.link(root, 0) else panic("its first link is set")
+  first = heap.collect()
+  moved = first.moved(a) else panic("the root reached it")
+  expect first.heap.data(moved) == "AAAA".bytes
+
+  if each(true, false) { heap.set_link(root, 0, none) } else { heap.set_root(heap.link(root, 1)) }
+  second = heap.collect()
+  expect second.heap.data(moved) fails :stale_ref
+  expect second.heap.collect().moved(moved) fails :stale_ref
+}
+
+test "images that differ in any one byte refuse each other's references" {
+  heap = TinyHeap.load(two_macros().image(), 100)
+  root = heap.root() else panic("it has a root")
+  var other = copy heap
+  slot = each(0, 1, 2)
+  other.set_data(if slot == 2 { root } else { heap.link(root, slot) else root }, each(0..4), "?")
+  expect TinyHeap.load(other.image(), 100).data(root) fails :stale_ref
+}
+
+test "the end of the largest image counts too" {
+  var heap = TinyHeap.new(65_535)
+  object = heap.add(List.filled(65_530, u8(0)))
+  heap.set_root(object)
+  loaded_root = TinyHeap.load(heap.image(), 65_535).root() else panic("the root was saved")
+  packed_root = heap.collect().heap.root() else panic("the root was kept")
+
+  heap.set_data(object, 65_529, "?")
+  expect TinyHeap.load(heap.image(), 65_535).data(loaded_root) fails :stale_ref
+  expect heap.collect().heap.data(packed_root) fails :stale_ref
+}
+
+test "heaps with the same bytes and different pasts stay apart after a collection" {
+  var one = TinyHeap.new(100), other = TinyHeap.new(100)
+  one.set_root(one.add("AAAA"))
+  root = other.add("BBBB")
+  other.set_root(root)
+  other.set_data(root, 0, "AAAA")
+  packed_root = other.collect().heap.root() else panic("the root was kept")
+  expect one.image() == other.image() and one.collect().heap.data(packed_root) fails :stale_ref
+}
+
+// This is as far as the check goes. See the open question in NOTES.md.
+test "two loads of an image share its objects' references, and more if they first add the same" {
+  image = two_macros().image()
+  var one = TinyHeap.load(image, 100), other = TinyHeap.load(image, 100)
+  expect one.root() == other.root()
+  expect one.add("same") == other.add("same")
+  expect one.add("XXXX") == other.add("YYYY")
+}
