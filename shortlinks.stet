@@ -45,6 +45,8 @@ pub type BadImage = block.BadImage
 
 // Each object has some bytes of data and some links, which are numbered from 0.
 pub type TinyHeap { block: Block, stamps: Stamps }
+  // No two objects overlap, and the root and every link are empty or lead to an object.
+  claim @block.is_sound()
   claim every pub method {
     @stamps.generation == old @stamps.generation and @capacity() == (old self).capacity()
   }
@@ -99,9 +101,10 @@ pub fn TinyHeap.relay_count(self) -> Size { @block.cell_count() }
 pub fn TinyHeap.root(self) -> Ref? { @block.root.map(address => @ref_to(address)) }
 
 pub fn TinyHeap.set_root(edit self, object: Ref?) fails Refusal {
-  claim if fails { identical(self, old self) }
-  claim if object is some(found) and not (old self).has(found) { fails }
+  claim succeeds == (old self).is_target(object)
+  claim if fails { fails :stale_ref and identical(self, old self) }
   claim if succeeds { @root() == object }
+  claim every other: Ref { @keeps(old self, other) }
   claim never allocates
 
   @block.root = @address_of_any(object)
@@ -120,7 +123,7 @@ pub fn TinyHeap.add(edit self, data: [u8], links: [Ref?] = []) -> Ref fails Refu
 }
 
 pub fn TinyHeap.data(self, object: Ref) -> [u8] fails Refusal {
-  claim if not @has(object) { fails }
+  claim if @has(object) { succeeds and result == @data_of(object) } else { fails :stale_ref }
   claim never allocates
 
   parts = @block.parts(@address_of(object))
@@ -129,16 +132,31 @@ pub fn TinyHeap.data(self, object: Ref) -> [u8] fails Refusal {
 
 // Overwrites part of an object's data.
 pub fn TinyHeap.set_data(edit self, object: Ref, offset: Int, data: [u8]) fails Refusal {
-  claim if fails { identical(self, old self) }
-  claim if not (old self).has(object) { fails }
+  spec before = old self
+  spec old_data = before.data_of(object)
+
+  claim succeeds == (before.has(object) and 0 <= offset <= old_data.size - data.size)
+  claim if not before.has(object) { fails :stale_ref }
+  claim if fails { identical(self, before) }
+  claim if succeeds {
+    @data_of(object) == old_data[..offset] + data + old_data[offset + data.size..]
+  }
+
+  // Nothing else changes.
+  claim if succeeds {
+    @has(object) and @links_of(object) == before.links_of(object)
+  }
+
+  claim @root() == before.root() and every other: Ref { other == object or @keeps(before, other) }
   claim never allocates
 
-  if not 0 <= offset <= @data(object).size - data.size { fail :outside_data }
+  size = @data(object).size
+  if not 0 <= offset <= size - data.size { fail :outside_data }
   @block.set_data(object.address, offset, data)
 }
 
 pub fn TinyHeap.link_count(self, object: Ref) -> Size fails Refusal {
-  claim if not @has(object) { fails }
+  claim if @has(object) { succeeds and result == @links_of(object).size } else { fails :stale_ref }
   claim never allocates
 
   @block.parts(@address_of(object)).link_count
@@ -146,23 +164,34 @@ pub fn TinyHeap.link_count(self, object: Ref) -> Size fails Refusal {
 
 // Returns the target of one of an object's links, or none if that link is empty.
 pub fn TinyHeap.link(self, object: Ref, slot: Int) -> Ref? fails Refusal {
-  claim if not @has(object) { fails }
+  claim succeeds == (@has(object) and 0 <= slot < @links_of(object).size)
+  claim if not @has(object) { fails :stale_ref }
+  claim if succeeds { result == @links_of(object)[slot] and @is_target(result) }
   claim never allocates
 
-  @block.target(@find_link(object, slot)).map(address => @ref_to(address))
+  at = @block.find_link(@address_of(object), slot) else fail :no_such_link
+  @block.target(at).map(address => @ref_to(address))
 }
 
 // Points one of an object's links to a new target, or empties it. If the link is too narrow to
 // reach that far, it goes through a relay cell until it's set again or the heap is collected.
 pub fn TinyHeap.set_link(edit self, object: Ref, slot: Int, target: Ref?) fails Refusal {
-  claim if fails { identical(self, old self) }
-  claim if not (old self).has(object) or (target is some(found) and not (old self).has(found)) {
-    fails
-  }
+  spec before = old self
+  spec old_links = before.links_of(object)
+  spec is_valid = before.has(object) and 0 <= slot < old_links.size and before.is_target(target)
 
+  // A valid edit is only refused if there's no room for a relay cell.
+  claim if is_valid { succeeds or (fails :full and @used() + 4 > @capacity()) } else { fails }
+  claim if fails { identical(self, before) }
+  claim if succeeds { @links_of(object) == old_links.with_item_at(slot, target) }
+
+  // Nothing else changes.
+  claim if succeeds { @has(object) and @data_of(object) == before.data_of(object) }
+  claim @root() == before.root() and every other: Ref { other == object or @keeps(before, other) }
   claim never allocates
 
-  if not @block.set_target(@find_link(object, slot), @address_of_any(target)) { fail :full }
+  if not 0 <= slot < @link_count(object) { fail :no_such_link }
+  if not @block.set_link(object.address, slot, @address_of_any(target)) { fail :full }
 }
 
 // Returns a new heap with just the objects that the root reaches, and no relay cells. This one is
@@ -202,10 +231,6 @@ pub fn Packed.moved(self, object: Ref) -> Ref? fails Refusal {
   Ref { address, stamp: @new_stamps.at(address) }
 }
 
-fn TinyHeap.find_link(self, object: Ref, slot: Int) -> Address fails Refusal {
-  @block.find_link(@address_of(object), slot) else fail :no_such_link
-}
-
 fn TinyHeap.ref_to(self, address: Address) -> Ref { Ref { address, stamp: @stamps.at(address) } }
 
 fn TinyHeap.address_of(self, object: Ref) -> Address fails Refusal {
@@ -217,4 +242,22 @@ fn TinyHeap.address_of_any(self, object: Ref?) -> Address? fails Refusal { @addr
 
 fn TinyHeap.has(self, object: Ref) -> Bool {
   object.stamp == @stamps.at(object.address) and @block.has_object(object.address)
+}
+
+spec fn TinyHeap.is_target(self, target: Ref?) -> Bool {
+  if target is some(object) { @has(object) }
+}
+
+spec fn TinyHeap.data_of(self, object: Ref) -> [u8] { @block.data_of(object.address) }
+
+spec fn TinyHeap.links_of(self, object: Ref) -> [Ref?] {
+  @block.links_of(object.address).map(target => target.map(address => @ref_to(address)))
+}
+
+// Whether both heaps refuse the reference, or both find the same data and links by it.
+spec fn TinyHeap.keeps(self, before: TinyHeap, object: Ref) -> Bool {
+  @has(object) == before.has(object)
+    and if @has(object) {
+      @data_of(object) == before.data_of(object) and @links_of(object) == before.links_of(object)
+    }
 }

@@ -4,7 +4,7 @@
 // An object can't grow where it is, so a link that's too narrow for a new target is marked as
 // relayed, and the target goes in a relay cell. A cell holds the address of its link and then that
 // of the target, in two bytes each, big-endian. The cells are sorted by their links' addresses.
-part image
+part contents, image, lemmas
 
 import ./header { Header }
 import ./link { Link }
@@ -33,6 +33,8 @@ pub type Block {
 pub Block is Equal
 
 pub fn Block.new(capacity: Capacity) -> Block {
+  claim result.is_sound() and every object: Address { not result.has_object(object) }
+
   Block {
     bytes: List.filled(capacity, u8(0)),
     starts: List.filled(capacity.ceil_div(64), u64(0)),
@@ -51,6 +53,10 @@ pub fn Block.cell_count(self) -> Size { (@bytes.size - @cells_start) / cell_size
 pub fn Block.has_object(self, address: Address) -> Bool { is_marked(@starts, address) }
 
 pub fn Block.parts(self, object: Address) -> Parts {
+  claim result.data_start == data_address(@bytes, object)
+  claim result.links_start == link_address(@bytes, object, 0)
+  claim result.link_count == @links_of(object).size
+
   Header { link_count, data_size } = header.load(@bytes, object)
   data_start = Int(object) + header.size_of(@bytes[object])
   Parts { data_start, links_start: data_start + data_size, link_count }
@@ -59,16 +65,28 @@ pub fn Block.parts(self, object: Address) -> Parts {
 // Returns the address of one of an object's links. They vary in width, so this steps over the
 // earlier ones.
 pub fn Block.find_link(self, object: Address, slot: Int) -> Address? {
+  claim (result is not none) == (0 <= slot < @links_of(object).size)
+  claim if result is some(at) { at == link_address(@bytes, object, slot) }
+
   parts = @parts(object)
   if not 0 <= slot < parts.link_count { return none }
 
   var at = parts.links_start
-  for _ in 0..slot { at += link.width_of(@bytes[at]) }
+  for passed in 0..slot {
+    invariant at == link_address(@bytes, object, passed)
+
+    at += link.width_of(@bytes[at])
+  }
+
   Address(at)
 }
 
 // Returns the object that the link at this address leads to.
 pub fn Block.target(self, at: Size) -> Address? {
+  proved require @is_well_formed() and @leads_to(at) != nowhere
+  claim result == @leads_to(at)
+
+  proof cell_is_at_position(@cells(), at)
   match link.load(@bytes, at) {
     :empty => none
     :direct(distance) => Address(at + distance)
@@ -103,13 +121,49 @@ pub fn Block.add(edit self, data: [u8], link_count: Size, target: fn(Int) -> Add
 }
 
 pub fn Block.set_data(edit self, object: Address, offset: Size, data: [u8]) {
+  spec before = old self
+  spec old_data = before.data_of(object)
+
+  proved require @is_sound() and @has_object(object) and offset + data.size <= old_data.size
+  claim @is_sound()
+  claim @data_of(object) == old_data[..offset] + data + old_data[offset + data.size..]
+  claim @links_of(object) == before.links_of(object)
+  claim every other: Address { other == object or @keeps(before, other) }
+
   start = @parts(object).data_start + offset
   @bytes[start..start + data.size].copy_from(data)
+  proof data_was_set(before, self, object)
 }
 
-// Points the link at this address to a new target, taking or giving back a relay cell as needed.
+// Points one of an object's links to a new target, taking or giving back a relay cell as needed.
 // Returns false if it needs one and there's no room.
-pub fn Block.set_target(edit self, at: Address, target: Address?) -> Bool {
+pub fn Block.set_link(edit self, object: Address, slot: Size, target: Address?) -> Bool {
+  spec before = old self
+
+  proved require @is_sound() and @has_object(object) and @is_target(target)
+  proved require slot < @links_of(object).size
+  claim @is_sound()
+  claim result or (identical(self, before) and @free() < cell_size)
+  claim if result {
+    @links_of(object) == before.links_of(object).with_item_at(slot, target)
+  }
+
+  claim @data_of(object) == before.data_of(object)
+  claim every other: Address { other == object or @keeps(before, other) }
+
+  at = @find_link(object, slot) else panic("the caller checked the slot")
+  proof links_are_inside(@bytes, object)
+  if not @set_target(at, target) { return false }
+  proof link_was_set(before, self, object, slot)
+  true
+}
+
+fn Block.set_target(edit self, at: Address, target: Address?) -> Bool {
+  proved require @has_sorted_cells() and at + width_at(@bytes, at) <= @objects_end
+  proved require @leads_to(at) != nowhere and target != nowhere
+  claim result or (identical(self, old self) and @free() < cell_size)
+  claim if result { @leads_to(at) == target and @changes_one_link(old self, at) }
+
   width = link.width_of(@bytes[at])
   has_cell = link.load(@bytes, at) is :relayed
   value = link.between(at, target)
@@ -118,25 +172,55 @@ pub fn Block.set_target(edit self, at: Address, target: Address?) -> Bool {
     if not has_cell {
       if @free() < cell_size { return false }
       @insert_cell(at)
-      link.store(edit @bytes, at, width, :relayed)
+      @store_link(at, width, :relayed)
     }
 
-    @bytes.store_be16(@find_cell(at) + 2, address)
+    @set_cell(at, address)
   } else {
     if has_cell { @remove_cell(at) }
-    link.store(edit @bytes, at, width, value)
+    @store_link(at, width, value)
   }
 
   true
 }
 
+fn Block.store_link(edit self, at: Size, width: link.Width, value: Link) {
+  proved require at + width <= @objects_end
+  claim link_at(@bytes, at) == value and width_at(@bytes, at) == width
+  claim every i in 0..@bytes.size { at <= i < at + width or @bytes[i] == (old @bytes)[i] }
+  claim @cells() == (old self).cells()
+
+  link.store(edit @bytes, at, width, value)
+  prove @bytes[@cells_start..] == (old @bytes)[@cells_start..]
+}
+
+fn Block.set_cell(edit self, at: Address, target: Address) {
+  proved require @has_sorted_cells() and @cells().any(cell => cell.link == at)
+  claim @has_sorted_cells() and @bytes[..@objects_end] == (old @bytes)[..@objects_end]
+  claim relayed_target(@cells(), at) == target
+  claim @keeps_other_cells(old self, at)
+
+  spec n = position(@cells(), at)
+  spec before = @cells()
+  proof cell_is_at_position(before, at)
+  @bytes.store_be16(@find_cell(at) + 2, target)
+  prove @cells().size == before.size and @cells()[n] == Cell { link: at, target }
+  prove every i in 0..before.size { i == n or @cells()[i] == before[i] }
+  proof cell_was_set(before, @cells(), n)
+}
+
 // Returns the address of the first cell whose link is at or after this one, or else the end of the
 // memory.
-fn Block.find_cell(self, link_address: Size) -> Size {
+fn Block.find_cell(self, at: Size) -> Size {
+  proved require is_in_order(@cells())
+  claim result == @cells_start + cell_size * position(@cells(), at)
+
   var low = 0, high = @cell_count()
   while low < high {
+    invariant 0 <= low <= position(@cells(), at) <= high <= @cell_count()
+
     middle = (low + high) / 2
-    if @bytes.load_be16(@cells_start + middle * cell_size) < link_address {
+    if @bytes.load_be16(@cells_start + middle * cell_size) < at {
       low = middle + 1
     } else {
       high = middle
@@ -146,20 +230,42 @@ fn Block.find_cell(self, link_address: Size) -> Size {
   @cells_start + low * cell_size
 }
 
-fn Block.insert_cell(edit self, link_address: Address) {
-  next = @find_cell(link_address)
+fn Block.insert_cell(edit self, at: Address) {
+  proved require @has_sorted_cells() and @free() >= cell_size
+  claim @has_sorted_cells() and @bytes[..@objects_end] == (old @bytes)[..@objects_end]
+  claim @cells().any(cell => cell.link == at)
+  claim @keeps_other_cells(old self, at)
+
+  spec n = position(@cells(), at)
+  spec before = @cells()
+  next = @find_cell(at)
   @bytes.copy_items(@cells_start, @cells_start - cell_size, next - @cells_start)
-  @bytes.store_be16(next - cell_size, link_address)
+  @bytes.store_be16(next - cell_size, at)
   @cells_start -= cell_size
+  prove @cells().size == before.size + 1 and @cells()[n].link == at
+  prove every i in 0..n { @cells()[i] == before[i] }
+  prove every i in n..before.size { @cells()[i + 1] == before[i] }
+  proof cell_was_added(before, @cells(), n)
 }
 
-fn Block.remove_cell(edit self, link_address: Address) {
-  cell = @find_cell(link_address)
+fn Block.remove_cell(edit self, at: Address) {
+  proved require @has_sorted_cells() and @cells().any(cell => cell.link == at)
+  claim @has_sorted_cells() and @bytes[..@objects_end] == (old @bytes)[..@objects_end]
+  claim @keeps_other_cells(old self, at)
+
+  spec n = position(@cells(), at)
+  spec before = @cells()
+  proof cell_is_at_position(before, at)
+  cell = @find_cell(at)
   @bytes.copy_items(@cells_start, @cells_start + cell_size, cell - @cells_start)
 
   // Free memory is kept at zero, so that heaps with the same contents are equal.
   @bytes.store_be32(@cells_start, 0)
   @cells_start += cell_size
+  prove @cells().size == before.size - 1
+  prove every i in 0..n { @cells()[i] == before[i] }
+  prove every i in n..@cells().size { @cells()[i] == before[i + 1] }
+  proof cell_was_added(@cells(), before, n)
 }
 
 fn is_marked(bits: [u64], address: Int) -> Bool {

@@ -37,7 +37,7 @@ test "an old reference is refused, even if an object has its address" {
 
   heap = packed.heap
   expect heap.data(junk) fails :stale_ref
-  expect heap.set_data(junk, 0, "x") fails :stale_ref
+  expect heap.set_data(junk, each(0, -1), "x") fails :stale_ref
   expect heap.link_count(junk) fails :stale_ref
   expect heap.link(junk, 0) fails :stale_ref
   expect heap.set_link(junk, 0, root) fails :stale_ref

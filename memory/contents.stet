@@ -1,0 +1,138 @@
+// What a block's bytes mean, for claims: the objects that it holds, and where their links lead.
+part of block
+
+// Where a broken link leads. No object starts there.
+const nowhere: Address = 65_535
+
+pub spec fn Block.data_of(self, object: Address) -> [u8] {
+  start = data_address(@bytes, object)
+  end = link_address(@bytes, object, 0)
+  if end <= @bytes.size { @bytes[start..end] } else { [] }
+}
+
+pub spec fn Block.links_of(self, object: Address) -> [Address?] {
+  opaque
+
+  claim result.size == header_at(@bytes, object).link_count
+  claim every slot in 0..result.size {
+    result[slot] == @leads_to(link_address(@bytes, object, slot))
+  }
+
+  range_list(0, header_at(@bytes, object).link_count)
+    .map(slot => { @leads_to(link_address(@bytes, object, slot)) })
+}
+
+// Whether the object is in both blocks or in neither, with the same data and links.
+pub spec fn Block.keeps(self, before: Block, object: Address) -> Bool {
+  @has_object(object) == before.has_object(object)
+    and if @has_object(object) {
+      @data_of(object) == before.data_of(object) and @links_of(object) == before.links_of(object)
+    }
+}
+
+// The root and every link are empty, or lead to an object.
+pub spec fn Block.is_sound(self) -> Bool {
+  @is_well_formed() and @is_target(@root) and every object: Address {
+    if @has_object(object) {
+      every target in @links_of(object) { @is_target(target) }
+    }
+  }
+}
+
+pub spec fn Block.is_target(self, target: Address?) -> Bool {
+  if target is some(object) { @has_object(object) }
+}
+
+// Nothing overlaps, and the cells are in order. A block that's being packed is only this, since its
+// links lead to objects that aren't there yet.
+pub spec fn Block.is_well_formed(self) -> Bool {
+  @starts.size * 64 >= @bytes.size
+    and @has_sorted_cells()
+    and are_apart(@bytes, @starts, @objects_end)
+}
+
+spec fn Block.has_sorted_cells(self) -> Bool {
+  (@bytes.size - @cells_start) % cell_size == 0 and is_in_order(@cells())
+}
+
+spec fn are_apart(bytes: [u8], starts: [u64], objects_end: Int) -> Bool {
+  every object: Address {
+    if is_marked(starts, object) {
+      end_address(bytes, object) <= objects_end and every other: Address {
+        if is_marked(starts, other) and object < other { end_address(bytes, object) <= other }
+      }
+    }
+  }
+}
+
+spec fn Block.leads_to(self, at: Int) -> Address? {
+  match link_at(@bytes, at) {
+    :empty => none
+    :direct(distance) => if 0 <= at + distance < nowhere { Address(at + distance) } else { nowhere }
+    :relayed => relayed_target(@cells(), at)
+  }
+}
+
+spec fn header_at(bytes: [u8], object: Address) -> Header {
+  if data_address(bytes, object) > bytes.size { return Header { link_count: 0, data_size: 0 } }
+  header.load(bytes, object)
+}
+
+spec fn data_address(bytes: [u8], object: Address) -> Int {
+  object + header.size_of(bytes.get(object) else 0)
+}
+
+pub spec fn link_address(bytes: [u8], object: Address, slot: Int) -> Int {
+  claim result >= data_address(bytes, object) + header_at(bytes, object).data_size + max(slot, 0)
+
+  if slot <= 0 {
+    return data_address(bytes, object) + header_at(bytes, object).data_size
+  }
+
+  previous = link_address(bytes, object, slot - 1)
+  previous + width_at(bytes, previous)
+}
+
+spec fn end_address(bytes: [u8], object: Address) -> Int {
+  link_address(bytes, object, header_at(bytes, object).link_count)
+}
+
+spec fn width_at(bytes: [u8], at: Int) -> Int { link.width_of(bytes.get(at) else 0) }
+
+spec fn link_at(bytes: [u8], at: Int) -> Link {
+  if 0 <= at and at + width_at(bytes, at) <= bytes.size { link.load(bytes, at) } else { :empty }
+}
+
+spec data Cell { link: Address, target: Address }
+
+spec fn Block.cells(self) -> [Cell] { cells_in(@bytes[@cells_start..]) }
+
+spec fn cells_in(bytes: [u8]) -> [Cell] {
+  opaque
+
+  claim result.size == bytes.size / cell_size
+  claim every n in 0..result.size {
+    result[n].link == bytes.load_be16(n * cell_size)
+      and result[n].target == bytes.load_be16(n * cell_size + 2)
+  }
+
+  range_list(0, bytes.size / cell_size).map(n => Cell {
+    link: bytes.load_be16(n * cell_size),
+    target: bytes.load_be16(n * cell_size + 2),
+  })
+}
+
+spec fn is_in_order(cells: [Cell]) -> Bool {
+  every j in 0..cells.size {
+    every i in 0..j { cells[i].link <= cells[j].link }
+  }
+}
+
+spec fn relayed_target(cells: [Cell], at: Int) -> Address {
+  if cells.find_where(cell => cell.link == at) is some(n) { cells[n].target } else { nowhere }
+}
+
+// Where the cell for the link at this address is, or would go.
+spec fn position(cells: [Cell], at: Int) -> Int {
+  cells.find_where(cell => cell.link >= at) else cells.size
+}

@@ -1,0 +1,239 @@
+// Steps that the block's proofs share.
+part of block
+
+// An object's links are in order, and end where it does.
+proof fn links_are_apart(bytes: [u8], object: Address, slot: Int, later: Int) {
+  require 0 <= slot <= later
+  claim link_address(bytes, object, slot) + later - slot <= link_address(bytes, object, later)
+}
+
+proof fn links_are_inside(bytes: [u8], object: Address) {
+  claim link_address(bytes, object, 0) <= end_address(bytes, object)
+  claim every slot in 0..header_at(bytes, object).link_count {
+    at = link_address(bytes, object, slot)
+    link_address(bytes, object, 0) <= at and at + width_at(bytes, at) <= end_address(bytes, object)
+  } by {
+    links_are_apart(bytes, object, 0, slot)
+    links_are_apart(bytes, object, slot + 1, header_at(bytes, object).link_count)
+  }
+}
+
+spec fn has_same_shape(before: [u8], after: [u8], object: Address) -> Bool {
+  header_at(after, object) == header_at(before, object)
+    and data_address(after, object) == data_address(before, object)
+    and every slot in 0..=header_at(before, object).link_count {
+      link_address(after, object, slot) == link_address(before, object, slot)
+    }
+}
+
+// An object's parts stay where they are if its header and the widths of its links do.
+proof fn shape_is_kept(before: [u8], after: [u8], object: Address) {
+  require end_address(before, object) <= min(before.size, after.size)
+  require every i in object..data_address(before, object) { after.get(i) == before.get(i) }
+  require every slot in 0..header_at(before, object).link_count {
+    at = link_address(before, object, slot)
+    width_at(after, at) == width_at(before, at)
+  }
+
+  claim has_same_shape(before, after, object)
+
+  prove header_at(after, object) == header_at(before, object)
+  prove every slot in 0..=header_at(before, object).link_count {
+    link_address(after, object, slot) == link_address(before, object, slot)
+  }
+}
+
+proof fn link_is_kept(before: [u8], after: [u8], at: Int) {
+  require 0 <= at, at + width_at(before, at) <= min(before.size, after.size)
+  require every i in at..at + width_at(before, at) { after[i] == before[i] }
+  claim width_at(after, at) == width_at(before, at) and link_at(after, at) == link_at(before, at)
+}
+
+proof fn cell_is_at_position(cells: [Cell], at: Int) {
+  require is_in_order(cells)
+  claim if cells.any(cell => cell.link == at) {
+    n = position(cells, at)
+    n < cells.size and cells[n].link == at and cells[n].target == relayed_target(cells, at)
+  }
+}
+
+spec fn agree_except(cells: [Cell], others: [Cell], at: Int) -> Bool {
+  every other: Address {
+    other == at or relayed_target(cells, other) == relayed_target(others, other)
+  }
+}
+
+spec fn Block.keeps_other_cells(self, before: Block, at: Int) -> Bool {
+  agree_except(@cells(), before.cells(), at)
+}
+
+proof fn cell_was_added(fewer: [Cell], more: [Cell], n: Int) {
+  require 0 <= n <= fewer.size, more.size == fewer.size + 1
+  require every i in 0..n { more[i] == fewer[i] }
+  require every i in n..fewer.size { more[i + 1] == fewer[i] }
+  claim agree_except(fewer, more, more[n].link)
+  claim if is_in_order(more) { is_in_order(fewer) }
+  claim if is_in_order(fewer) and n == position(fewer, more[n].link) { is_in_order(more) }
+
+  prove more == fewer[..n] + [more[n]] + fewer[n..]
+}
+
+proof fn cell_was_set(before: [Cell], after: [Cell], n: Int) {
+  require is_in_order(before), 0 <= n < before.size, after.size == before.size
+  require n == position(before, before[n].link), after[n].link == before[n].link
+  require every i in 0..before.size { i == n or after[i] == before[i] }
+  claim is_in_order(after) and agree_except(after, before, after[n].link)
+  claim relayed_target(after, after[n].link) == after[n].target
+}
+
+// Whether the two differ only in the link at this address, which keeps its width, and in its cell.
+spec fn Block.changes_one_link(self, before: Block, at: Int) -> Bool {
+  @has_same_frame(before)
+    and @has_sorted_cells()
+    and @keeps_other_cells(before, at)
+    and width_at(@bytes, at) == width_at(before.bytes, at)
+    and every i in 0..@objects_end {
+      at <= i < at + width_at(@bytes, at) or @bytes[i] == before.bytes[i]
+    }
+}
+
+spec fn Block.has_same_frame(self, before: Block) -> Bool {
+  @starts == before.starts
+    and @root == before.root
+    and @objects_end == before.objects_end
+    and @bytes.size == before.bytes.size
+}
+
+// A link leads to the same place if its bytes and its cell are the same.
+proof fn target_is_kept(before: Block, after: Block, at: Int) {
+  require 0 <= at, at + width_at(before.bytes, at) <= min(before.bytes.size, after.bytes.size)
+  require every i in at..at + width_at(before.bytes, at) { after.bytes[i] == before.bytes[i] }
+  require relayed_target(after.cells(), at) == relayed_target(before.cells(), at)
+  claim width_at(after.bytes, at) == width_at(before.bytes, at)
+  claim after.leads_to(at) == before.leads_to(at)
+
+  link_is_kept(before.bytes, after.bytes, at)
+}
+
+// An object keeps its links if all but its data is the same.
+proof fn links_are_kept(before: Block, after: Block, object: Address) {
+  spec links_start = link_address(before.bytes, object, 0)
+  spec end = end_address(before.bytes, object)
+
+  require end <= min(before.bytes.size, after.bytes.size)
+  require every i in object..data_address(before.bytes, object) {
+    after.bytes.get(i) == before.bytes.get(i)
+  }
+
+  require every i in links_start..end { after.bytes[i] == before.bytes[i] }
+  require every at in links_start..end {
+    relayed_target(after.cells(), at) == relayed_target(before.cells(), at)
+  }
+
+  claim has_same_shape(before.bytes, after.bytes, object)
+  claim after.links_of(object) == before.links_of(object)
+
+  links_are_inside(before.bytes, object)
+  prove every slot in 0..header_at(before.bytes, object).link_count {
+    at = link_address(before.bytes, object, slot)
+    width_at(after.bytes, at) == width_at(before.bytes, at)
+      and after.leads_to(at) == before.leads_to(at)
+  } by {
+    target_is_kept(before, after, link_address(before.bytes, object, slot))
+  }
+
+  shape_is_kept(before.bytes, after.bytes, object)
+}
+
+proof fn object_is_kept(before: Block, after: Block, object: Address) {
+  spec end = end_address(before.bytes, object)
+
+  require end <= min(before.bytes.size, after.bytes.size)
+  require every i in object..end { after.bytes[i] == before.bytes[i] }
+  require every at in object..end {
+    relayed_target(after.cells(), at) == relayed_target(before.cells(), at)
+  }
+
+  claim end_address(after.bytes, object) == end
+  claim after.data_of(object) == before.data_of(object)
+  claim after.links_of(object) == before.links_of(object)
+
+  links_are_inside(before.bytes, object)
+  links_are_kept(before, after, object)
+}
+
+// What holds after any edit that stays inside one object and keeps its shape.
+proof fn others_are_kept(before: Block, after: Block, object: Address) {
+  spec end = end_address(before.bytes, object)
+
+  require before.is_sound(), before.has_object(object)
+  require after.has_same_frame(before), after.has_sorted_cells()
+  require end_address(after.bytes, object) == end
+  require every target in after.links_of(object) { before.is_target(target) }
+  require every i in 0..before.objects_end {
+    object <= i < end or after.bytes[i] == before.bytes[i]
+  }
+
+  require every i in 0..before.objects_end {
+    object <= i < end or relayed_target(after.cells(), i) == relayed_target(before.cells(), i)
+  }
+
+  claim after.is_sound() and every other: Address { other == object or after.keeps(before, other) }
+
+  prove every other: Address {
+    if other != object and before.has_object(other) {
+      end_address(after.bytes, other) == end_address(before.bytes, other)
+        and after.data_of(other) == before.data_of(other)
+        and after.links_of(other) == before.links_of(other)
+    }
+  } by {
+    object_is_kept(before, after, other)
+  }
+
+  prove are_apart(after.bytes, after.starts, after.objects_end)
+}
+
+proof fn data_was_set(before: Block, after: Block, object: Address) {
+  require before.is_sound(), before.has_object(object)
+  require after.has_same_frame(before), after.cells_start == before.cells_start
+  require every i in 0..before.bytes.size {
+    data_address(before.bytes, object) <= i < link_address(before.bytes, object, 0)
+      or after.bytes[i] == before.bytes[i]
+  }
+
+  claim has_same_shape(before.bytes, after.bytes, object)
+  claim after.links_of(object) == before.links_of(object)
+  claim after.is_sound() and every other: Address { other == object or after.keeps(before, other) }
+
+  links_are_inside(before.bytes, object)
+  prove after.bytes[after.cells_start..] == before.bytes[before.cells_start..]
+  links_are_kept(before, after, object)
+  others_are_kept(before, after, object)
+}
+
+proof fn link_was_set(before: Block, after: Block, object: Address, slot: Int) {
+  spec at = link_address(before.bytes, object, slot)
+
+  require before.is_sound(), before.has_object(object), 0 <= slot < before.links_of(object).size
+  require after.changes_one_link(before, at), before.is_target(after.leads_to(at))
+
+  claim after.data_of(object) == before.data_of(object)
+  claim after.links_of(object) == before.links_of(object).with_item_at(slot, after.leads_to(at))
+  claim after.is_sound() and every other: Address { other == object or after.keeps(before, other) }
+
+  links_are_inside(before.bytes, object)
+  prove every other in 0..before.links_of(object).size {
+    other_at = link_address(before.bytes, object, other)
+    if other != slot {
+      width_at(after.bytes, other_at) == width_at(before.bytes, other_at)
+        and after.leads_to(other_at) == before.leads_to(other_at)
+    }
+  } by {
+    links_are_apart(before.bytes, object, min(slot, other) + 1, max(slot, other))
+    target_is_kept(before, after, link_address(before.bytes, object, other))
+  }
+
+  shape_is_kept(before.bytes, after.bytes, object)
+  prove after.links_of(object) == before.links_of(object).with_item_at(slot, after.leads_to(at))
+  others_are_kept(before, after, object)
+}
