@@ -112,13 +112,34 @@ pub fn TinyHeap.set_root(edit self, object: Ref?) fails Refusal {
 
 // Adds an object. Its data's size and its number of links never change.
 pub fn TinyHeap.add(edit self, data: [u8], links: [Ref?] = []) -> Ref fails Refusal {
-  claim if fails { identical(self, old self) }
-  claim if links.any(link => link is some(found) and not (old self).has(found)) { fails }
+  spec before = old self
+  spec is_valid = every target in links { before.is_target(target) }
+  spec may_not_fit = before.used() + 5 + data.size + 3 * links.size > before.capacity()
+
+  claim if is_valid { succeeds or (fails :full and may_not_fit) } else { fails :stale_ref }
+  claim if fails { identical(self, before) }
+  claim if succeeds { @has(result) and not before.has(result) }
+  claim if succeeds { @data_of(result) == data and @links_of(result) == links }
+
+  // Nothing else changes.
+  claim @root() == before.root()
+  claim if succeeds {
+    every other: Ref { other == result or @keeps(before, other) }
+  }
+
   claim never allocates
 
   for target in links { _ = @address_of_any(target) }
   address = @block.add(data, links.size, slot => links[slot]?.address) else fail :full
   @stamps.note_added(address, @block.bytes[address..@block.objects_end])
+  prove every other: Address {
+    if before.block.has_object(other) { other < address and @ref_to(other) == before.ref_to(other) }
+  }
+
+  prove every other: Ref { other == @ref_to(address) or @keeps(before, other) } by {
+    if before.has(other) { links_are_kept(before, self, other) }
+  }
+
   @ref_to(address)
 }
 
@@ -260,4 +281,17 @@ spec fn TinyHeap.keeps(self, before: TinyHeap, object: Ref) -> Bool {
     and if @has(object) {
       @data_of(object) == before.data_of(object) and @links_of(object) == before.links_of(object)
     }
+}
+
+proof fn links_are_kept(before: TinyHeap, after: TinyHeap, object: Ref) {
+  require before.has(object), after.block.keeps(before.block, object.address)
+  require every other: Address {
+    if before.block.has_object(other) { after.ref_to(other) == before.ref_to(other) }
+  }
+
+  claim after.links_of(object) == before.links_of(object)
+
+  prove every slot in 0..before.links_of(object).size {
+    after.links_of(object)[slot] == before.links_of(object)[slot]
+  }
 }

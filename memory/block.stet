@@ -97,26 +97,82 @@ pub fn Block.target(self, at: Size) -> Address? {
 // Adds an object after the others, with each link as narrow as its target allows. Returns none if
 // there's no room.
 pub fn Block.add(edit self, data: [u8], link_count: Size, target: fn(Int) -> Address?) -> Address? {
+  spec before = old self
+
+  proved require @is_well_formed()
+  claim @is_well_formed() and @root == before.root and @cells_start == before.cells_start
+  claim if result is none {
+    identical(self, before) and @free() < 5 + data.size + 3 * link_count
+  }
+
+  claim if result is some(object) {
+    object == before.objects_end and not before.has_object(object) and @has_object(object)
+  }
+
+  claim if result is some(object) {
+    @data_of(object) == data and @links_of(object).size == link_count
+  }
+
+  claim if result is some(object) {
+    every slot in 0..link_count { @links_of(object)[slot] == target(slot) }
+  }
+
+  claim every other: Address { other == result or @keeps(before, other) }
+
   counts = Header { link_count: try u16.of(link_count), data_size: try u16.of(data.size) }
   start = @objects_end
   data_start = start + counts.size()
   links_start = data_start + data.size
 
   var end = links_start
-  for slot in 0..link_count { end += link.between(end, target(slot)).narrowest_width() }
+  spec var planned: [Int] = [links_start]
+  for slot in 0..link_count {
+    invariant planned.size == slot + 1 and planned[0] == links_start and planned[slot] == end
+    invariant links_start <= end <= links_start + 3 * slot
+    invariant every n in 0..slot {
+      links_start <= planned[n] < planned[n + 1] <= end
+        and planned[n + 1] == planned[n] + link.between(planned[n], target(n)).narrowest_width()
+    }
+
+    end += link.between(end, target(slot)).narrowest_width()
+    spec planned = planned + [end]
+  }
+
   if end - start > @free() { return none }
 
   header.store(edit @bytes, start, counts)
+  spec with_header = @bytes
   @bytes[data_start..links_start].copy_from(data)
+  spec with_data = @bytes
   var at = links_start
   for slot in 0..link_count {
+    invariant at == planned[slot] and @bytes.size == with_data.size
+    invariant every i in 0..@bytes.size { links_start <= i < at or @bytes[i] == with_data[i] }
+    invariant every n in 0..slot {
+      planned[n + 1] <= at
+        and width_at(@bytes, planned[n]) == planned[n + 1] - planned[n]
+        and link_at(@bytes, planned[n]) == link.between(planned[n], target(n))
+    }
+
     value = link.between(at, target(slot))
+    spec earlier = @bytes
     link.store(edit @bytes, at, value.narrowest_width(), value)
+    prove every n in 0..slot {
+      width_at(@bytes, planned[n]) == width_at(earlier, planned[n])
+        and link_at(@bytes, planned[n]) == link_at(earlier, planned[n])
+    } by {
+      link_is_kept(earlier, @bytes, planned[n])
+    }
+
     at += value.narrowest_width()
   }
 
   mark(edit @starts, start)
   @objects_end = end
+  prove header_at(@bytes, Address(start)) == counts
+    and data_address(@bytes, Address(start)) == data_start
+  proof links_are_where_planned(@bytes, Address(start), planned)
+  proof object_was_added(before, self, Address(start))
   Address(start)
 }
 
@@ -272,4 +328,10 @@ fn is_marked(bits: [u64], address: Int) -> Bool {
   0 <= address < bits.size * 64 and (bits[address / 64] >> (address % 64)) & 1 == 1
 }
 
-fn mark(edit bits: [u64], address: Size) { bits[address / 64] |= u64(1) << (address % 64) }
+fn mark(edit bits: [u64], address: Size) {
+  claim every other: Address {
+    is_marked(bits, other) == (other == address or is_marked(old bits, other))
+  }
+
+  bits[address / 64] |= u64(1) << (address % 64)
+}

@@ -237,3 +237,43 @@ proof fn link_was_set(before: Block, after: Block, object: Address, slot: Int) {
   prove after.links_of(object) == before.links_of(object).with_item_at(slot, after.leads_to(at))
   others_are_kept(before, after, object)
 }
+
+proof fn links_are_where_planned(bytes: [u8], object: Address, planned: [Int]) {
+  require planned.size > 0, planned[0] == link_address(bytes, object, 0)
+  require every n in 0..planned.size - 1 {
+    width_at(bytes, planned[n]) == planned[n + 1] - planned[n]
+  }
+
+  claim every n in 0..planned.size { link_address(bytes, object, n) == planned[n] }
+}
+
+proof fn object_was_added(before: Block, after: Block, object: Address) {
+  require before.is_well_formed(), object == before.objects_end
+  require after.objects_end == end_address(after.bytes, object)
+  require after.cells_start == before.cells_start, after.bytes.size == before.bytes.size
+  require after.starts.size == before.starts.size
+  require every other: Address {
+    after.has_object(other) == (other == object or before.has_object(other))
+  }
+
+  require every i in 0..after.bytes.size {
+    object <= i < after.objects_end or after.bytes[i] == before.bytes[i]
+  }
+
+  claim after.is_well_formed() and not before.has_object(object)
+  claim every other: Address { other == object or after.keeps(before, other) }
+
+  prove after.bytes[after.cells_start..] == before.bytes[before.cells_start..]
+  prove every other: Address {
+    if before.has_object(other) {
+      other < object
+        and end_address(after.bytes, other) == end_address(before.bytes, other)
+        and after.data_of(other) == before.data_of(other)
+        and after.links_of(other) == before.links_of(other)
+    }
+  } by {
+    object_is_kept(before, after, other)
+  }
+
+  prove are_apart(after.bytes, after.starts, after.objects_end)
+}

@@ -43,5 +43,8 @@ pub fn Stamps.at(self, address: Size) -> Stamp {
 }
 
 pub fn Stamps.note_added(edit self, address: Size, object: [u8]) {
+  // The references to earlier objects stay valid.
+  claim every earlier in 0..address { @at(earlier) == (old self).at(earlier) }
+
   if address == @inherited_size { @added_hash = crc.crc64(@inherited_hash, object) }
 }
