@@ -84,6 +84,7 @@ pub fn TinyHeap.image(self) -> List<u8> { @block.image() }
 // references from its root.
 pub fn TinyHeap.load(image: [u8], capacity: Capacity) -> TinyHeap fails BadImage {
   claim never panics
+  claim if succeeds { result.image() == image and result.capacity() == capacity }
 
   loaded = Block.load(image, capacity)
   TinyHeap { stamps: Stamps.new(image, loaded.objects_end), block: loaded }

@@ -46,6 +46,8 @@ pub fn Block.image(self) -> List<u8> {
 // Everything else relies on a block being sound, so this checks every object, link and cell.
 pub fn Block.load(image: [u8], capacity: Capacity) -> Block fails BadImage {
   claim never panics
+  claim if succeeds { result.is_sound() and result.bytes.size == capacity }
+  claim if succeeds { result.image() == image }
 
   if image.size < prefix_size { fail :wrong_size }
   root = image.load_be16(0)
@@ -58,8 +60,15 @@ pub fn Block.load(image: [u8], capacity: Capacity) -> Block fails BadImage {
   cells = image[prefix_size + objects_size..]
   var starts = List.filled(capacity.ceil_div(64), u64(0)), links = List<Size>(), at = 0
   while at < objects.size {
+    invariant 0 <= at <= objects.size and starts.size == capacity.ceil_div(64)
+    invariant are_apart(objects, starts, at) and lists_every_link(objects, starts, links)
+    invariant is_rising(links)
+      and every earlier in links { earlier < at and holds_link(objects, earlier) }
+
+    spec (start, old_starts, old_links) = (at, starts, links)
     mark(edit starts, at)
-    at = scan_object(objects, at, edit links) else fail :bad_object(at)
+    at = scan_object(objects, Address(at), edit links) else fail :bad_object(at)
+    proof object_was_scanned(objects, Address(start), old_starts, starts, old_links, links)
   }
 
   if root != no_root and not is_marked(starts, root) { fail :bad_root }
@@ -68,28 +77,40 @@ pub fn Block.load(image: [u8], capacity: Capacity) -> Block fails BadImage {
   var bytes = List.filled(capacity, u8(0))
   bytes[..objects_size].copy_from(objects)
   bytes[capacity - cells_size..].copy_from(cells)
-  Block {
+  loaded = Block {
     bytes,
     starts,
     objects_end: objects_size,
     cells_start: capacity - cells_size,
     root: if root == no_root { none } else { root },
   }
+
+  prove loaded.bytes[..objects_size] == objects and loaded.bytes[loaded.cells_start..] == cells
+  proof checked_block_is_sound(loaded, objects, links)
+  loaded
 }
 
 // Adds the addresses of an object's links to the list, and returns where the object ends. Returns
 // none if it's cut short.
-fn scan_object(objects: [u8], start: Size, edit links: List<Size>) -> Size? {
-  claim if result is not none and (every at in old links { holds_link(objects, at) }) {
-    every at in links { holds_link(objects, at) }
+fn scan_object(objects: [u8], start: Address, edit links: List<Size>) -> Size? {
+  claim if result is some(end) {
+    end == end_address(objects, start)
+      and end <= objects.size
+      and adds_links(objects, start, old links, links)
   }
 
-  data_start = start + header.size_of(try objects.get(start))
+  data_start = Int(start) + header.size_of(try objects.get(start))
   if data_start > objects.size { return none }
 
   counts = header.load(objects, start)
   var at = data_start + counts.data_size
-  for _ in 0..counts.link_count {
+  for slot in 0..counts.link_count {
+    invariant at == link_address(objects, start, slot)
+    invariant links.size == (old links).size + slot and links[..(old links).size] == old links
+    invariant every n in 0..slot {
+      links[(old links).size + n] == link_address(objects, start, n)
+    }
+
     width = link.width_of(try objects.get(at))
     if at + width > objects.size { return none }
     links.push(at)
@@ -102,9 +123,30 @@ fn scan_object(objects: [u8], start: Size, edit links: List<Size>) -> Size? {
 // The links and the cells are both in order of address, so each relayed link owns the next cell.
 fn check_links(objects: [u8], links: [Size], cells: [u8], starts: [u64]) fails BadImage {
   proved require every at in links { holds_link(objects, at) }
+  proved require is_rising(links) and cells.size % cell_size == 0
+  claim if succeeds { is_in_order(cells_in(cells)) }
+  claim if succeeds {
+    every at in links { is_checked(objects, cells_in(cells), starts, at) }
+  }
 
   var cell = 0
-  for at in links {
+  for done, at in links {
+    spec owned = cells_in(cells)[..cell / cell_size]
+
+    invariant 0 <= cell <= cells.size and cell % cell_size == 0
+    invariant is_in_order(owned)
+    invariant every each in owned {
+      done > 0 and each.link <= links[done - 1] and is_marked(starts, each.target)
+    }
+
+    invariant every n in 0..done {
+      if link_at(objects, links[n]) is :direct(distance) { is_marked(starts, links[n] + distance) }
+    }
+
+    invariant every n in 0..done {
+      if link_at(objects, links[n]) is :relayed { owned.any(each => each.link == links[n]) }
+    }
+
     match link.load(objects, at) {
       :empty => {}
       :direct(distance) => if not is_marked(starts, at + distance) { fail :bad_link(at) }
@@ -121,4 +163,35 @@ fn check_links(objects: [u8], links: [Size], cells: [u8], starts: [u64]) fails B
 
 spec fn holds_link(objects: [u8], at: Size) -> Bool {
   at < objects.size and at + link.width_of(objects[at]) <= objects.size
+}
+
+spec fn is_rising(links: [Size]) -> Bool {
+  every j in 0..links.size {
+    every i in 0..j { links[i] <= links[j] }
+  }
+}
+
+spec fn adds_links(objects: [u8], object: Address, before: [Size], after: [Size]) -> Bool {
+  count = header_at(objects, object).link_count
+  after.size == before.size + count and after[..before.size] == before and every slot in 0..count {
+    after[before.size + slot] == link_address(objects, object, slot)
+  }
+}
+
+spec fn lists_every_link(objects: [u8], starts: [u64], links: [Size]) -> Bool {
+  every object: Address {
+    if is_marked(starts, object) {
+      every slot in 0..header_at(objects, object).link_count {
+        any at in links { at == link_address(objects, object, slot) }
+      }
+    }
+  }
+}
+
+spec fn is_checked(objects: [u8], cells: [Cell], starts: [u64], at: Size) -> Bool {
+  match link_at(objects, at) {
+    :empty => true
+    :direct(distance) => -65_536 < distance < 65_536 and is_marked(starts, at + distance)
+    :relayed => is_marked(starts, relayed_target(cells, at))
+  }
 }

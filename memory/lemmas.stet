@@ -277,3 +277,64 @@ proof fn object_was_added(before: Block, after: Block, object: Address) {
 
   prove are_apart(after.bytes, after.starts, after.objects_end)
 }
+
+proof fn object_was_scanned(
+  objects: [u8],
+  object: Address,
+  old_starts: [u64],
+  starts: [u64],
+  old_links: [Size],
+  links: [Size],
+) {
+  spec end = end_address(objects, object)
+
+  require end <= objects.size, adds_links(objects, object, old_links, links)
+  require every other: Address {
+    is_marked(starts, other) == (other == object or is_marked(old_starts, other))
+  }
+
+  require are_apart(objects, old_starts, object), lists_every_link(objects, old_starts, old_links)
+  require is_rising(old_links), every at in old_links { at < object and holds_link(objects, at) }
+
+  claim are_apart(objects, starts, end) and lists_every_link(objects, starts, links)
+  claim is_rising(links) and every at in links { at < end and holds_link(objects, at) }
+
+  links_are_inside(objects, object)
+  prove every i in 0..old_links.size { links[i] == old_links[i] }
+  prove every i in old_links.size..links.size {
+    links[i] == link_address(objects, object, i - old_links.size)
+  }
+
+  prove every j in old_links.size..links.size {
+    every i in old_links.size..j { links[i] <= links[j] }
+  } by {
+    links_are_apart(objects, object, i - old_links.size, j - old_links.size)
+  }
+}
+
+proof fn checked_block_is_sound(block: Block, objects: [u8], links: [Size]) {
+  require block.bytes[..block.objects_end] == objects, block.has_sorted_cells()
+  require block.bytes.size <= block.starts.size * 64 <= 65_536, block.is_target(block.root)
+  require are_apart(objects, block.starts, objects.size),
+    lists_every_link(objects, block.starts, links)
+  require every at in links { is_checked(objects, block.cells(), block.starts, at) }
+  claim block.is_sound()
+
+  prove not block.has_object(nowhere)
+  prove every object: Address {
+    if block.has_object(object) {
+      end_address(block.bytes, object) == end_address(objects, object)
+        and every target in block.links_of(object) { block.is_target(target) }
+    }
+  } by {
+    links_are_inside(objects, object)
+    prove every slot in 0..header_at(objects, object).link_count {
+      at = link_address(objects, object, slot)
+      width_at(block.bytes, at) == width_at(objects, at) and block.is_target(block.leads_to(at))
+    } by {
+      link_is_kept(objects, block.bytes, link_address(objects, object, slot))
+    }
+
+    shape_is_kept(objects, block.bytes, object)
+  }
+}
