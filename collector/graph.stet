@@ -1,6 +1,6 @@
 // Finds the objects that the root reaches, and copies their shape into flat tables, so that trying
 // a layout decodes nothing. Links are followed through their relay cells, which aren't kept.
-import ../memory/block { Address, Block }
+import ../memory/block { Address, Block, link_address }
 import ../memory/header { Header }
 import ../memory/link
 
@@ -33,12 +33,31 @@ pub data Graph {
 }
 
 pub fn Graph.trace(heap: Block) -> Graph {
+  proved require heap.is_sound()
+  claim result.is_valid() and result.describes(heap)
+
   var graph = Graph { objects: [], targets: [], ids: List.filled(heap.objects_end, no_object) }
   var queue = List<Address>()
   if heap.root is some(root) { _ = visit(root, edit graph.ids, edit queue) }
 
   while queue.get(graph.objects.size) is some(next) {
+    invariant graph.objects.size <= queue.size and graph.ids.size == heap.objects_end
+    invariant is_index(graph.ids, queue) and heap.root == queue.first()
+    invariant every queued in queue { heap.has_object(queued) }
+    invariant graph.has_unbroken_links()
+    invariant every id, object in graph.objects {
+      object.address == queue[id] and object.has_shape_in(heap)
+    }
+
+    invariant every object in graph.objects {
+      are_ids_of(object.links_in(graph.targets), heap.links_of(object.address), queue)
+    }
+
+    invariant every target in graph.targets { target == no_object or target < queue.size }
+    invariant every id in 1..queue.size { graph.has_parent(id) }
+
     address = copy next
+    spec (before, old_queue) = (graph, queue)
     parts = heap.parts(address)
     data_size = u16(parts.links_start - parts.data_start)
     graph.objects.push(Object {
@@ -49,11 +68,28 @@ pub fn Graph.trace(heap: Block) -> Graph {
     })
 
     var at = parts.links_start
-    for _ in 0..parts.link_count {
+    for slot in 0..parts.link_count {
+      spec added = graph.targets[before.targets.size..]
+
+      invariant at == link_address(heap.bytes, address, slot) and graph.ids.size == heap.objects_end
+      invariant graph.targets.size == before.targets.size + slot
+      invariant before.targets.is_prefix_of(graph.targets) and old_queue.is_prefix_of(queue)
+      invariant is_index(graph.ids, queue)
+      invariant every queued in queue { heap.has_object(queued) }
+      invariant are_ids_of(added, heap.links_of(address)[..slot], queue)
+      invariant every id in old_queue.size..queue.size { added.has(Id(id)) }
+
+      prove heap.is_target(heap.links_of(address)[slot])
       target = heap.target(at).map(found => visit(found, edit graph.ids, edit queue))
       graph.targets.push(target else no_object)
       at += link.width_of(heap.bytes[at])
     }
+
+    prove every id, object in before.objects {
+      object.links_in(graph.targets) == object.links_in(before.targets)
+    }
+
+    prove graph.links_of(before.objects.size) == graph.targets[before.targets.size..]
   }
 
   graph
@@ -61,6 +97,10 @@ pub fn Graph.trace(heap: Block) -> Graph {
 
 // Returns an object's id. One that hasn't been seen gets the next, and joins the queue.
 fn visit(address: Address, edit ids: [Id], edit queue: List<Address>) -> Id {
+  proved require is_index(ids, queue)
+  claim is_index(ids, queue) and result < queue.size and queue[result] == address
+  claim queue == old queue or (queue == old queue + [address] and result == (old queue).size)
+
   if ids[address] == no_object {
     ids[address] = Id(queue.size)
     queue.push(address)
@@ -70,6 +110,72 @@ fn visit(address: Address, edit ids: [Id], edit queue: List<Address>) -> Id {
 }
 
 pub fn Graph.links(self, id: Id) -> [Id] {
+  claim result == @links_of(id)
+
   object = @objects[id]
   @targets[object.first_link..Int(object.first_link) + object.link_count]
+}
+
+pub spec fn Graph.links_of(self, id: Int) -> [Id] {
+  if @objects.get(id) is some(object) { object.links_in(@targets) } else { [] }
+}
+
+spec fn Object.links_in(self, targets: [Id]) -> [Id] {
+  end = @first_link + @link_count
+  if end <= targets.size { targets[@first_link..end] } else { [] }
+}
+
+pub spec fn Graph.addresses(self) -> [Address] { @objects.map(object => object.address) }
+
+// The tables agree with each other, and an earlier object links to each one but the root.
+pub spec fn Graph.is_valid(self) -> Bool {
+  is_index(@ids, @addresses())
+    and @has_unbroken_links()
+    and (every target in @targets { target == no_object or target < @objects.size })
+    and every id in 1..@objects.size { @has_parent(id) }
+}
+
+// The first object is the heap's root, and each has the size and the links that it has there.
+pub spec fn Graph.describes(self, heap: Block) -> Bool {
+  heap.root == @addresses().first() and @ids.size == heap.objects_end and every object in @objects {
+    heap.has_object(object.address)
+      and object.has_shape_in(heap)
+      and are_ids_of(object.links_in(@targets), heap.links_of(object.address), @addresses())
+  }
+}
+
+spec fn Object.has_shape_in(self, heap: Block) -> Bool {
+  size = heap.data_of(@address).size
+  @link_count == heap.links_of(@address).size
+    and size <= 65_535
+    and @body_size == Header { link_count: @link_count, data_size: u16(size) }.size() + size
+}
+
+spec fn are_ids_of(ids: [Id], targets: [Address?], addresses: [Address]) -> Bool {
+  ids.size == targets.size and every slot, id in ids {
+    if id == no_object {
+      targets[slot] is none
+    } else {
+      id < addresses.size and targets[slot] == addresses[id]
+    }
+  }
+}
+
+// Each table undoes the other.
+spec fn is_index(ids: [Id], addresses: [Address]) -> Bool {
+  addresses.size <= ids.size <= no_object
+    and addresses.size == ids.count(id => id != no_object)
+    and (every id, address in addresses { address < ids.size and ids[address] == id })
+    and every address, id in ids {
+      id == no_object or (id < addresses.size and addresses[id] == address)
+    }
+}
+
+spec fn Graph.has_unbroken_links(self) -> Bool {
+  @targets.size == @objects.sum(object => Int(object.link_count))
+    and every object in @objects { object.first_link + object.link_count <= @targets.size }
+}
+
+pub spec fn Graph.has_parent(self, id: Int) -> Bool {
+  any parent in 0..id { @links_of(parent).any(target => target == id) }
 }
