@@ -44,7 +44,8 @@ pub fn Graph.trace(heap: Block) -> Graph {
     invariant graph.objects.size <= queue.size and graph.ids.size == heap.objects_end
     invariant is_index(graph.ids, queue) and heap.root == queue.first()
     invariant every queued in queue { heap.has_object(queued) }
-    invariant graph.has_unbroken_links()
+    invariant graph.has_unbroken_links() and graph.is_breadth_first()
+    invariant queue.size == 0 or queue.size == found_count(graph.targets)
     invariant every id, object in graph.objects {
       object.address == queue[id] and object.has_shape_in(heap)
     }
@@ -74,7 +75,7 @@ pub fn Graph.trace(heap: Block) -> Graph {
       invariant at == link_address(heap.bytes, address, slot) and graph.ids.size == heap.objects_end
       invariant graph.targets.size == before.targets.size + slot
       invariant before.targets.is_prefix_of(graph.targets) and old_queue.is_prefix_of(queue)
-      invariant is_index(graph.ids, queue)
+      invariant is_index(graph.ids, queue) and queue.size == found_count(graph.targets)
       invariant every queued in queue { heap.has_object(queued) }
       invariant are_ids_of(added, heap.links_of(address)[..slot], queue)
       invariant every id in old_queue.size..queue.size { added.has(Id(id)) }
@@ -89,6 +90,11 @@ pub fn Graph.trace(heap: Block) -> Graph {
       object.links_in(graph.targets) == object.links_in(before.targets)
     }
 
+    prove every object in before.objects {
+      graph.targets[..object.first_link] == before.targets[..object.first_link]
+    }
+
+    prove graph.targets[..before.targets.size] == before.targets
     prove graph.links_of(before.objects.size) == graph.targets[before.targets.size..]
   }
 
@@ -131,6 +137,8 @@ pub spec fn Graph.addresses(self) -> [Address] { @objects.map(object => object.a
 pub spec fn Graph.is_valid(self) -> Bool {
   is_index(@ids, @addresses())
     and @has_unbroken_links()
+    and @is_breadth_first()
+    and (@objects.size == 0 or @objects.size == found_count(@targets))
     and (every target in @targets { target == no_object or target < @objects.size })
     and every id in 1..@objects.size { @has_parent(id) }
 }
@@ -171,9 +179,33 @@ spec fn is_index(ids: [Id], addresses: [Address]) -> Bool {
     }
 }
 
+// Each object's links start where those of the one before it end.
 spec fn Graph.has_unbroken_links(self) -> Bool {
   @targets.size == @objects.sum(object => Int(object.link_count))
-    and every object in @objects { object.first_link + object.link_count <= @targets.size }
+    and @first_link(0) == 0
+    and every id, object in @objects {
+      object.first_link + object.link_count == @first_link(id + 1) <= @targets.size
+    }
+}
+
+pub spec fn Graph.first_link(self, id: Int) -> Int {
+  if @objects.get(id) is some(object) { object.first_link } else { @targets.size }
+}
+
+// Each object was found by the links of those before it.
+spec fn Graph.is_breadth_first(self) -> Bool {
+  every id, object in @objects {
+    object.first_link <= @targets.size and id < found_count(@targets[..object.first_link])
+  }
+}
+
+// How many objects have been found, counting the root, once these links have been followed.
+pub spec fn found_count(targets: [Id]) -> Int {
+  claim result >= 1
+
+  last = targets.last() else return 1
+  before = found_count(targets[..targets.size - 1])
+  if last == before and last != no_object { before + 1 } else { before }
 }
 
 pub spec fn Graph.has_parent(self, id: Int) -> Bool {

@@ -1,6 +1,8 @@
 // The orders that a collection tries. Each but the first depends only on how the objects are
 // linked, so collecting a heap twice changes nothing the second time.
-import ./graph { Graph, Id, no_object }
+part order_proofs
+
+import ./graph { Graph, Id, found_count, no_object }
 
 // If two layouts are the same size, the one that's listed first wins.
 pub type Order =
@@ -15,6 +17,9 @@ pub type Order =
 
 // Returns each of the graph's ids once.
 pub fn arrange(graph: Graph, order: Order) -> List<Id> {
+  proved require graph.is_valid()
+  claim has_each_once(result, graph.objects.size)
+
   if graph.objects.is_empty() { return [] }
 
   match order {
@@ -26,17 +31,33 @@ pub fn arrange(graph: Graph, order: Order) -> List<Id> {
 }
 
 fn depth_first(graph: Graph) -> List<Id> {
+  proved require graph.is_valid() and graph.objects.size > 0
+  claim has_each_once(result, graph.objects.size)
+
   var sequence = List<Id>(), is_placed = List.filled(graph.objects.size, false)
   var stack: List<Id> = [0]
   while stack.pop() is some(id) {
+    invariant is_placed.size == graph.objects.size and lists_the_placed(sequence, is_placed)
+    invariant is_placed[0] or stack.has(0)
+    invariant every parent in 0..is_placed.size {
+      if is_placed[parent] {
+        are_placed_or_stacked(graph.links_of(parent), is_placed, stack)
+      }
+    }
+
     if is_placed[id] { continue }
     is_placed[id] = true
     sequence.push(id)
-    for target in reverse graph.links(id) {
+    spec before = stack
+    for slot, target in reverse graph.links(id) {
+      invariant before.is_prefix_of(stack)
+      invariant are_placed_or_stacked(graph.links_of(id)[slot..], is_placed, stack)
+
       if target != no_object { stack.push(target) }
     }
   }
 
+  prove every id in 0..is_placed.size { is_placed[id] } by { is_reached(graph, is_placed, id) }
   sequence
 }
 
@@ -59,52 +80,167 @@ data Family {
 // children's families take the two ends by turns, largest first and starting with the end that's
 // away from the parent. The head goes in the place that's left.
 fn centered(graph: Graph) -> List<Id> {
+  proved require graph.is_valid() and graph.objects.size > 0
+  claim has_each_once(result, graph.objects.size)
+
   var families = find_families(graph), children = List<Id>()
   var sequence = List.filled(families.size, Id(0))
+  spec found = families
+  spec var places: [Int] = []
   for id in 0..families.size {
-    family = families[id]
-    children.clear()
-    for child in family.first_child..family.children_end { children.push(Id(child)) }
-    children.sort_by_int(child => -Int(families[child].bytes))
+    // These have a stretch, and their heads haven't been placed in it yet.
+    spec waiting_end = if id < found.size { Int(found[id].first_child) } else { found.size }
 
-    var low = family.start, high = family.start + family.members
-    var goes_after = family.is_after_parent
-    for child in children {
-      edit inner = families[child]
-      inner.is_after_parent = goes_after
-      if goes_after {
-        high -= inner.members
-        inner.start = high
-      } else {
-        inner.start = low
-        low += inner.members
-      }
-
-      goes_after = not goes_after
+    invariant has_same_members(families, found) and sequence.size == found.size
+    invariant places.size == id
+      and every done, place in places { 0 <= place < sequence.size and sequence[place] == done }
+    invariant are_apart(families, id, waiting_end)
+    invariant every waiting in id..waiting_end {
+      every place in places { not families[waiting].covers(place) }
     }
 
-    sequence[low] = Id(id)
+    place = share_out(edit families, id, edit children)
+    sequence[place] = Id(id)
+    spec places = places + [place]
   }
 
+  proof each_has_a_place(sequence, places)
   sequence
 }
 
+// Shares a family's stretch among its children's families, and returns the place that's left.
+inline fn share_out(edit families: [Family], id: Size, edit children: List<Id>) -> u16 {
+  spec head = (old families)[id]
+
+  proved require id < families.size and counts_its_members(families, id)
+  claim has_same_members(families, old families) and head.covers(result)
+  claim are_apart(families, head.first_child, head.children_end)
+  claim every other in 0..families.size {
+    if head.has_child(other) {
+      families[other].is_inside(head) and not families[other].covers(result)
+    } else {
+      families[other] == (old families)[other]
+    }
+  }
+
+  family = families[id]
+  children.clear()
+  for child in family.first_child..family.children_end {
+    invariant children.size == child - family.first_child
+    invariant every n, listed in children { listed == family.first_child + n }
+    invariant members_of(children, families)
+      == families[family.first_child..child].sum(each => Int(each.members))
+
+    children.push(Id(child))
+  }
+
+  spec unsorted = children
+  children.sort_by_int(child => -Int(families[child].bytes))
+  proof children_were_sorted(head, unsorted, children, families)
+
+  var low = family.start, high = family.start + family.members
+  var goes_after = family.is_after_parent
+  for turn, child in children {
+    invariant has_same_members(families, old families)
+    invariant every other in 0..families.size {
+      head.has_child(other) or families[other] == (old families)[other]
+    }
+
+    invariant head.start <= low and high <= head.end()
+    invariant high - low == 1 + members_of(children[turn..], old families)
+    invariant every n in 0..turn {
+      done = families[children[n]]
+      done.is_inside(head) and (done.end() <= low or done.start >= high)
+    }
+
+    invariant every n in 0..turn {
+      every earlier in 0..n {
+        families[children[n]].is_apart_from(families[children[earlier]])
+      }
+    }
+
+    edit inner = families[child]
+    inner.is_after_parent = goes_after
+    if goes_after {
+      high -= inner.members
+      inner.start = high
+    } else {
+      inner.start = low
+      low += inner.members
+    }
+
+    goes_after = not goes_after
+  }
+
+  low
+}
+
 fn find_families(graph: Graph) -> List<Family> {
+  proved require graph.is_valid() and graph.objects.size > 0
+  claim result.size == graph.objects.size and has_each_child_once(result)
+  claim every id in 0..result.size { counts_its_members(result, id) }
+
   var families = List<Family>(), next_new = Id(1)
   for id, object in graph.objects {
+    invariant families.size == id and next_new == found_count(graph.targets[..graph.first_link(id)])
+    invariant every done, family in families {
+      family.members == 1
+        and done < family.first_child <= family.children_end <= next_new
+        and family.children_end
+          == if done + 1 < id { families[done + 1].first_child } else { next_new }
+    }
+
+    invariant if id == 0 { next_new == 1 } else { families[0].first_child == 1 }
+
     first_child = next_new
-    for target in graph.links(Id(id)) { next_new += Id(Int(target == next_new)) }
+    for slot, target in graph.links(Id(id)) {
+      invariant first_child <= next_new == found_count(graph.targets[..object.first_link + slot])
+
+      next_new += Id(Int(target == next_new))
+    }
+
     bytes = object.body_size + object.link_count
     families.push(Family { first_child, children_end: next_new, members: 1, bytes })
   }
 
   // A child's id is above its parent's, so its own totals are finished first.
+  spec heads = families
   for id in reverse 0..families.size {
+    invariant has_same_children(families, heads)
+    invariant every waiting in 0..id { families[waiting].members == 1 }
+    invariant every done in id..families.size { counts_its_members(families, done) }
+
+    spec before = families
     for child in families[id].first_child..families[id].children_end {
+      invariant has_same_children(families, heads)
+      invariant every other in 0..families.size { other == id or families[other] == before[other] }
+      invariant families[id].members
+        == 1 + before[heads[id].first_child..child].sum(each => Int(each.members))
+
       families[id].members += families[child].members
       families[id].bytes += families[child].bytes
+    }
+
+    prove every done in id..families.size {
+      families[heads[done].first_child..heads[done].children_end]
+        == before[heads[done].first_child..heads[done].children_end]
     }
   }
 
   families
+}
+
+pub spec fn has_each_once(sequence: [Id], count: Int) -> Bool {
+  sequence.size == count
+    and (every id in sequence { id < count })
+    and (every id in 0..count {
+      any listed in sequence { listed == id }
+    })
+    and has_no_repeats(sequence)
+}
+
+spec fn has_no_repeats(ids: [Id]) -> Bool {
+  every j in 0..ids.size {
+    every i in 0..j { ids[i] != ids[j] }
+  }
 }
