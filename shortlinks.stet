@@ -3,10 +3,10 @@
 
 pub module
 
-import ./collector/graph { Graph, Id, no_object }
+import ./collector/graph { Graph, no_object }
 import ./collector/layout { Layout }
 import ./collector/order
-import ./collector/pack
+import ./collector/pack { Moves }
 import ./memory/block { Address, Block }
 import ./memory/stamps { Stamp, Stamps }
 
@@ -68,8 +68,7 @@ pub type Packed {
 
   old_stamps: Stamps,
   new_stamps: Stamps,
-  id_at_old_address: List<Id>,
-  new_addresses: List<i32>,
+  moves: Moves,
 }
 
 pub fn TinyHeap.new(capacity: Capacity) -> TinyHeap {
@@ -224,7 +223,44 @@ pub fn TinyHeap.collect(self) -> Packed fails NoRoom {
   }
 
   claim if succeeds { result.bytes_saved == @used() - result.heap.used() }
+
+  // No edit changes the generation, so an old reference is refused from now on.
   claim if succeeds { result.heap.stamps.generation > @stamps.generation }
+  claim if succeeds {
+    every object: Ref { not (@has(object) and result.heap.has(object)) }
+  }
+
+  // Just the objects that the root reaches are kept, and every link reaches the same one as before.
+  claim if succeeds { result.heap.root() == result.new_ref(@root()) }
+  claim if succeeds {
+    every object: Ref {
+      if @has(object) { result.knows(object) and result.has_moved(self, object) }
+    }
+  }
+
+  // No two objects become one, and the packed heap has no others.
+  claim if succeeds {
+    every one: Ref, other: Ref {
+      if @has(one) and @has(other) and one != other and result.new_ref(one) is not none {
+        result.new_ref(one) != result.new_ref(other)
+      }
+    }
+  }
+
+  claim if succeeds {
+    every moved: Ref {
+      if result.heap.has(moved) {
+        any object: Ref { @has(object) and result.new_ref(object) == moved }
+      }
+    }
+  }
+
+  // An object that's added to this heap later isn't mistaken for garbage.
+  claim if succeeds {
+    every later: Ref {
+      if later.address >= @block.objects_end { not result.knows(later) }
+    }
+  }
 
   graph = Graph.trace(@block)
   layout = Layout.smallest(graph)
@@ -232,24 +268,39 @@ pub fn TinyHeap.collect(self) -> Packed fails NoRoom {
 
   new_stamps = @stamps.next(@image(), layout.size)
   heap = TinyHeap { block: pack.write(@block, graph, layout), stamps: new_stamps }
-  Packed {
+  packed = Packed {
     bytes_saved: @used() - heap.used(),
     heap,
     order: layout.order,
     old_stamps: @stamps,
     new_stamps,
-    id_at_old_address: graph.ids,
-    new_addresses: layout.addresses,
+    moves: Moves { ids: graph.ids, addresses: layout.addresses },
   }
+
+  prove every object: Ref {
+    if @has(object) { packed.has_moved(self, object) }
+  } by {
+    object_has_moved(packed, self, object)
+  }
+
+  prove every address: Address {
+    if packed.moves.of(address) is some(moved) {
+      @has(@ref_to(address)) and packed.new_ref(@ref_to(address)) == packed.heap.ref_to(moved)
+    }
+  }
+
+  packed
 }
 
 // Turns a reference from the heap that was collected into one for the packed heap. Returns none if
 // its object wasn't kept.
 pub fn Packed.moved(self, object: Ref) -> Ref? fails Refusal {
+  claim if @knows(object) { succeeds and result == @new_ref(object) } else { fails :stale_ref }
+
   if object.stamp != @old_stamps.at(object.address) { fail :stale_ref }
-  id = @id_at_old_address.get(object.address) else fail :stale_ref
+  id = @moves.ids.get(object.address) else fail :stale_ref
   if id == no_object { return none }
-  address = Address(@new_addresses[id])
+  address = Address(@moves.addresses[id])
   Ref { address, stamp: @new_stamps.at(address) }
 }
 
@@ -282,6 +333,33 @@ spec fn TinyHeap.keeps(self, before: TinyHeap, object: Ref) -> Bool {
     and if @has(object) {
       @data_of(object) == before.data_of(object) and @links_of(object) == before.links_of(object)
     }
+}
+
+spec fn Packed.knows(self, object: Ref) -> Bool {
+  object.stamp == @old_stamps.at(object.address) and object.address < @moves.ids.size
+}
+
+spec fn Packed.new_ref(self, object: Ref?) -> Ref? {
+  @moves.of(object?.address).map(address => Ref { address, stamp: @new_stamps.at(address) })
+}
+
+// Whether the object was kept if and only if the root reaches it, with its data and its links.
+spec fn Packed.has_moved(self, before: TinyHeap, object: Ref) -> Bool {
+  moved = @new_ref(object) else return not before.block.reaches(object.address)
+  before.block.reaches(object.address)
+    and @heap.has(moved)
+    and @heap.data_of(moved) == before.data_of(object)
+    and @heap.links_of(moved).size == before.links_of(object).size
+    and every slot, target in before.links_of(object) {
+      @heap.links_of(moved)[slot] == @new_ref(target)
+        and (target is none or @new_ref(target) is not none)
+    }
+}
+
+proof fn object_has_moved(packed: Packed, before: TinyHeap, object: Ref) {
+  require pack.is_packed(packed.heap.block, before.block, packed.moves)
+  require packed.new_stamps == packed.heap.stamps, before.has(object)
+  claim packed.has_moved(before, object)
 }
 
 proof fn links_are_kept(before: TinyHeap, after: TinyHeap, object: Ref) {

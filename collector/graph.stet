@@ -86,7 +86,7 @@ pub fn Graph.trace(heap: Block) -> Graph {
       at += link.width_of(heap.bytes[at])
     }
 
-    prove every id, object in before.objects {
+    prove every object in before.objects {
       object.links_in(graph.targets) == object.links_in(before.targets)
     }
 
@@ -210,4 +210,60 @@ pub spec fn found_count(targets: [Id]) -> Int {
 
 pub spec fn Graph.has_parent(self, id: Int) -> Bool {
   any parent in 0..id { @links_of(parent).any(target => target == id) }
+}
+
+pub proof fn Graph.has_just_the_reached(self, heap: Block, object: Address) {
+  require @is_valid(), @describes(heap)
+  claim heap.reaches(object) == (@ids.get(object) is some(id) and id != no_object)
+
+  prove every steps: Size {
+    if heap.reaches_in(object, steps) { @ids.get(object) is some(id) and id != no_object }
+  } by {
+    reached_is_traced(self, heap, object, steps)
+  }
+
+  if @ids.get(object) is some(id) and id != no_object { traced_is_reached(self, heap, id) }
+}
+
+proof fn reached_is_traced(graph: Graph, heap: Block, object: Address, steps: Int) {
+  require graph.is_valid(), graph.describes(heap), heap.reaches_in(object, steps)
+  decreases steps
+  claim graph.ids.get(object) is some(id) and id != no_object
+
+  if steps > 0 {
+    prove every parent: Address {
+      if heap.reaches_in(parent, steps - 1) and heap.links_of(parent).has(object) {
+        graph.ids.get(object) is some(id) and id != no_object
+      }
+    } by {
+      reached_is_traced(graph, heap, parent, steps - 1)
+    }
+  }
+}
+
+proof fn traced_is_reached(graph: Graph, heap: Block, id: Int) {
+  spec object = graph.objects[id].address
+
+  require graph.is_valid(), graph.describes(heap), 0 <= id < graph.objects.size
+  decreases id
+
+  claim any steps in 0..=id { heap.reaches_in(object, steps) }
+
+  if id == 0 {
+    prove heap.reaches_in(object, 0)
+  } else {
+    prove every parent in 0..id {
+      if graph.links_of(parent).any(target => target == id) {
+        any steps in 0..=id { heap.reaches_in(object, steps) }
+      }
+    } by {
+      traced_is_reached(graph, heap, parent)
+      prove heap.links_of(graph.objects[parent].address).has(object)
+      prove every fewer in 0..=parent {
+        if heap.reaches_in(graph.objects[parent].address, fewer) {
+          heap.reaches_in(object, fewer + 1)
+        }
+      }
+    }
+  }
 }

@@ -6,7 +6,7 @@
 // to be, and no layout of the same order is smaller.
 import ../memory/link
 import ./graph { Graph, Id, no_object }
-import ./order { Order, arrange }
+import ./order { Order, arrange, has_each_once }
 
 pub data Layout {
   order: Order,
@@ -25,6 +25,9 @@ data Place { address: i32, links_before: u16 }
 data Span { distance: i32, links_before_target: u16 }
 
 pub fn Layout.smallest(graph: Graph) -> Layout {
+  proved require graph.is_valid()
+  claim result.places_each_of(graph)
+
   narrow_size = graph.objects.sum(object => Int(object.body_size)) + graph.targets.size
   var best = Layout.plan(graph, Order.all[0], Int.max_value()) else panic("it has no size to beat")
   for order in Order.all[1..] {
@@ -38,6 +41,9 @@ pub fn Layout.smallest(graph: Graph) -> Layout {
 
 // Returns none as soon as it's clear that the layout won't be smaller than size_to_beat.
 fn Layout.plan(graph: Graph, order: Order, size_to_beat: Int) -> Layout? {
+  proved require graph.is_valid()
+  claim if result is some(layout) { layout.places_each_of(graph) }
+
   sequence = arrange(graph, order)
   var places = List.filled(graph.objects.size, Place { address: 0, links_before: 0 })
   var narrow_size = 0, link_count = 0
@@ -99,6 +105,10 @@ fn widen(links: [Span], total_to_beat: Int) -> List<i32>? {
     if next == growth { return growth }
     swap(edit growth, edit next)
   }
+}
+
+pub spec fn Layout.places_each_of(self, graph: Graph) -> Bool {
+  has_each_once(@sequence, graph.objects.size) and @addresses.size == graph.objects.size
 }
 
 spec fn width(growth: [i32], i: Int) -> Int { 1 + growth[i + 1] - growth[i] }

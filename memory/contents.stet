@@ -22,6 +22,20 @@ pub spec fn Block.links_of(self, object: Address) -> [Address?] {
     .map(slot => { @leads_to(link_address(@bytes, object, slot)) })
 }
 
+// Whether some chain of links leads from the root to this object.
+pub spec fn Block.reaches(self, object: Address) -> Bool {
+  any steps: Size { @reaches_in(object, steps) }
+}
+
+pub spec fn Block.reaches_in(self, object: Address, steps: Int) -> Bool {
+  decreases steps
+
+  if steps <= 0 { return @root == object }
+  any parent: Address {
+    @reaches_in(parent, steps - 1) and @links_of(parent).has(object)
+  }
+}
+
 // Whether the object is in both blocks or in neither, with the same data and links.
 pub spec fn Block.keeps(self, before: Block, object: Address) -> Bool {
   @has_object(object) == before.has_object(object)
