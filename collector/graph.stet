@@ -1,6 +1,6 @@
 // Finds the objects that the root reaches, and copies their shape into flat tables, so that trying
 // a layout decodes nothing. Links are followed through their relay cells, which aren't kept.
-import ../memory/block { Address, Block, link_address }
+import ../memory/block { Address, Block, end_address, link_address }
 import ../memory/header { Header }
 import ../memory/link
 
@@ -35,6 +35,8 @@ pub data Graph {
 pub fn Graph.trace(heap: Block) -> Graph {
   proved require heap.is_sound()
   claim result.is_valid() and result.describes(heap)
+  claim never panics
+  claim terminates
 
   var graph = Graph { objects: [], targets: [], ids: List.filled(heap.objects_end, no_object) }
   var queue = List<Address>()
@@ -56,9 +58,12 @@ pub fn Graph.trace(heap: Block) -> Graph {
 
     invariant every target in graph.targets { target == no_object or target < queue.size }
     invariant every id in 1..queue.size { graph.has_parent(id) }
+    decreases heap.objects_end - graph.objects.size
 
     address = copy next
     spec (before, old_queue) = (graph, queue)
+    proof objects_fit(graph, heap)
+    proof heap.object_is_inside(address)
     parts = heap.parts(address)
     data_size = u16(parts.links_start - parts.data_start)
     graph.objects.push(Object {
@@ -81,6 +86,7 @@ pub fn Graph.trace(heap: Block) -> Graph {
       invariant every id in old_queue.size..queue.size { added.has(Id(id)) }
 
       prove heap.is_target(heap.links_of(address)[slot])
+        and at < link_address(heap.bytes, address, slot + 1) <= heap.objects_end
       target = heap.target(at).map(found => visit(found, edit graph.ids, edit queue))
       graph.targets.push(target else no_object)
       at += link.width_of(heap.bytes[at])
@@ -98,12 +104,14 @@ pub fn Graph.trace(heap: Block) -> Graph {
     prove graph.links_of(before.objects.size) == graph.targets[before.targets.size..]
   }
 
+  proof objects_fit(graph, heap)
   graph
 }
 
 // Returns an object's id. One that hasn't been seen gets the next, and joins the queue.
 fn visit(address: Address, edit ids: [Id], edit queue: List<Address>) -> Id {
-  proved require is_index(ids, queue)
+  proved require is_index(ids, queue) and address < ids.size
+  claim never panics
   claim is_index(ids, queue) and result < queue.size and queue[result] == address
   claim queue == old queue or (queue == old queue + [address] and result == (old queue).size)
 
@@ -138,6 +146,8 @@ pub spec fn Graph.is_valid(self) -> Bool {
   is_index(@ids, @addresses())
     and @has_unbroken_links()
     and @is_breadth_first()
+    and @objects.size < no_object
+    and @objects.sum(object => object.narrow_size()) <= link.long_reach
     and (@objects.size == 0 or @objects.size == found_count(@targets))
     and (every target in @targets { target == no_object or target < @objects.size })
     and every id in 1..@objects.size { @has_parent(id) }
@@ -201,7 +211,7 @@ spec fn Graph.is_breadth_first(self) -> Bool {
 
 // How many objects have been found, counting the root, once these links have been followed.
 pub spec fn found_count(targets: [Id]) -> Int {
-  claim result >= 1
+  claim 1 <= result <= targets.size + 1
 
   last = targets.last() else return 1
   before = found_count(targets[..targets.size - 1])
@@ -265,5 +275,45 @@ proof fn traced_is_reached(graph: Graph, heap: Block, id: Int) {
         }
       }
     }
+  }
+}
+
+// An object's size if each of its links is one byte.
+pub spec fn Object.narrow_size(self) -> Int { @body_size + @link_count }
+
+proof fn objects_fit(graph: Graph, heap: Block) {
+  require heap.is_sound(), graph.has_unbroken_links()
+  require graph.objects.all_distinct(object => object.address)
+  require every object in graph.objects {
+    heap.has_object(object.address) and object.has_shape_in(heap)
+  }
+
+  claim graph.objects.sum(object => object.narrow_size()) <= heap.objects_end
+  claim graph.objects.size + graph.targets.size <= heap.objects_end
+
+  prove every object in graph.objects {
+    object.address + object.narrow_size() <= end_address(heap.bytes, object.address)
+  } by {
+    heap.object_is_inside(object.address)
+  }
+
+  objects_fit_below(graph.objects, heap.objects_end)
+}
+
+proof fn objects_fit_below(objects: [Object], end: Int) {
+  require end >= 0, every object in objects { object.address + object.narrow_size() <= end }
+  require every i in 0..objects.size {
+    every j in 0..objects.size {
+      if i != j and objects[i].address <= objects[j].address {
+        objects[i].address + objects[i].narrow_size() <= objects[j].address
+      }
+    }
+  }
+
+  decreases objects.size
+  claim objects.sum(object => object.narrow_size()) <= end
+
+  if objects.find_max_by(object => object.address) is some(last) {
+    objects_fit_below(objects.without(last), objects[last].address)
   }
 }

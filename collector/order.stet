@@ -19,6 +19,8 @@ pub type Order =
 pub fn arrange(graph: Graph, order: Order) -> List<Id> {
   proved require graph.is_valid()
   claim has_each_once(result, graph.objects.size)
+  claim never panics
+  claim terminates
 
   if graph.objects.is_empty() { return [] }
 
@@ -39,11 +41,15 @@ fn depth_first(graph: Graph) -> List<Id> {
   while stack.pop() is some(id) {
     invariant is_placed.size == graph.objects.size and lists_the_placed(sequence, is_placed)
     invariant is_placed[0] or stack.has(0)
+    invariant stack.size <= 1 + 65_535 * sequence.size
+      and every stacked in stack { stacked < is_placed.size }
     invariant every parent in 0..is_placed.size {
       if is_placed[parent] {
         are_placed_or_stacked(graph.links_of(parent), is_placed, stack)
       }
     }
+
+    decreases (is_placed.size - sequence.size, stack.size)
 
     if is_placed[id] { continue }
     is_placed[id] = true
@@ -51,6 +57,8 @@ fn depth_first(graph: Graph) -> List<Id> {
     spec before = stack
     for slot, target in reverse graph.links(id) {
       invariant before.is_prefix_of(stack)
+        and stack.size + slot <= before.size + graph.links_of(id).size
+      invariant every stacked in stack { stacked < is_placed.size }
       invariant are_placed_or_stacked(graph.links_of(id)[slot..], is_placed, stack)
 
       if target != no_object { stack.push(target) }
@@ -95,6 +103,7 @@ fn centered(graph: Graph) -> List<Id> {
     invariant places.size == id
       and every done, place in places { 0 <= place < sequence.size and sequence[place] == done }
     invariant are_apart(families, id, waiting_end)
+    invariant every waiting in id..waiting_end { families[waiting].end() <= sequence.size }
     invariant every waiting in id..waiting_end {
       every place in places { not families[waiting].covers(place) }
     }
@@ -113,6 +122,8 @@ inline fn share_out(edit families: [Family], id: Size, edit children: List<Id>) 
   spec head = (old families)[id]
 
   proved require id < families.size and counts_its_members(families, id)
+  proved require families[id].end() <= families.size <= 65_535
+  claim never panics
   claim has_same_members(families, old families) and head.covers(result)
   claim are_apart(families, head.first_child, head.children_end)
   claim every other in 0..families.size {
@@ -128,8 +139,7 @@ inline fn share_out(edit families: [Family], id: Size, edit children: List<Id>) 
   for child in family.first_child..family.children_end {
     invariant children.size == child - family.first_child
     invariant every n, listed in children { listed == family.first_child + n }
-    invariant members_of(children, families)
-      == families[family.first_child..child].sum(each => Int(each.members))
+    invariant members_of(children, families) == total_members(families, family.first_child, child)
 
     children.push(Id(child))
   }
@@ -179,12 +189,16 @@ fn find_families(graph: Graph) -> List<Family> {
   proved require graph.is_valid() and graph.objects.size > 0
   claim result.size == graph.objects.size and has_each_child_once(result)
   claim every id in 0..result.size { counts_its_members(result, id) }
+  claim result[0].start == 0 and result[0].members == result.size
+  claim never panics
 
   var families = List<Family>(), next_new = Id(1)
   for id, object in graph.objects {
     invariant families.size == id and next_new == found_count(graph.targets[..graph.first_link(id)])
     invariant every done, family in families {
       family.members == 1
+        and family.start == 0
+        and family.bytes == graph.objects[done].narrow_size()
         and done < family.first_child <= family.children_end <= next_new
         and family.children_end
           == if done + 1 < id { families[done + 1].first_child } else { next_new }
@@ -196,6 +210,7 @@ fn find_families(graph: Graph) -> List<Family> {
     for slot, target in graph.links(Id(id)) {
       invariant first_child <= next_new == found_count(graph.targets[..object.first_link + slot])
 
+      proof found_count_rises(graph.targets, object.first_link + slot + 1)
       next_new += Id(Int(target == next_new))
     }
 
@@ -203,31 +218,61 @@ fn find_families(graph: Graph) -> List<Family> {
     families.push(Family { first_child, children_end: next_new, members: 1, bytes })
   }
 
-  // A child's id is above its parent's, so its own totals are finished first.
-  spec heads = families
+  prove total_bytes(families, 0, families.size) == graph.objects.sum(object => object.narrow_size())
+  add_descendants(edit families)
+  families
+}
+
+// A child's id is above its parent's, so its own totals are finished first.
+fn add_descendants(edit families: [Family]) {
+  spec heads = old families
+
+  proved require has_each_child_once(heads)
+    and heads.size <= 65_535
+    and total_bytes(heads, 0, heads.size) <= 65_535
+  proved require every id, head in heads {
+    head.members == 1 and id < head.first_child <= head.children_end <= heads.size
+  }
+
+  claim has_same_children(families, heads) and families[0].start == heads[0].start
+  claim families[0].members == heads.size
+    and every id in 0..heads.size { counts_its_members(families, id) }
+  claim never panics
+
   for id in reverse 0..families.size {
-    invariant has_same_children(families, heads)
-    invariant every waiting in 0..id { families[waiting].members == 1 }
+    // The finished families up to here have no finished parent, so they take in all the others.
+    spec tops_end = if id < heads.size { Int(heads[id].first_child) } else { heads.size }
+
+    invariant has_same_children(families, heads) and families[0].start == heads[0].start
+    invariant every waiting in 0..id { families[waiting] == heads[waiting] }
     invariant every done in id..families.size { counts_its_members(families, done) }
+    invariant total_members(families, id, tops_end) == heads.size - id
+    invariant total_bytes(families, id, tops_end) == total_bytes(heads, id, heads.size)
 
     spec before = families
+    spec (first, end) = (Int(heads[id].first_child), Int(heads[id].children_end))
+    proof totals_split(heads, 0, id, heads.size)
+    proof totals_split(heads, id, id + 1, heads.size)
+    proof totals_split(before, id + 1, first, end)
     for child in families[id].first_child..families[id].children_end {
-      invariant has_same_children(families, heads)
+      invariant has_same_children(families, heads) and families[id].start == heads[id].start
       invariant every other in 0..families.size { other == id or families[other] == before[other] }
-      invariant families[id].members
-        == 1 + before[heads[id].first_child..child].sum(each => Int(each.members))
+      invariant families[id].members == 1 + total_members(before, first, child)
+      invariant families[id].bytes == heads[id].bytes + total_bytes(before, first, child)
 
+      proof totals_split(before, first, child, child + 1)
+      proof totals_split(before, first, child + 1, end)
       families[id].members += families[child].members
       families[id].bytes += families[child].bytes
     }
 
+    prove families[id + 1..first] == before[id + 1..first]
+    proof totals_split(families, id, id + 1, first)
     prove every done in id..families.size {
       families[heads[done].first_child..heads[done].children_end]
         == before[heads[done].first_child..heads[done].children_end]
     }
   }
-
-  families
 }
 
 pub spec fn has_each_once(sequence: [Id], count: Int) -> Bool {

@@ -75,8 +75,7 @@ spec fn has_each_child_once(families: [Family]) -> Bool {
 spec fn counts_its_members(families: [Family], id: Int) -> Bool {
   families.get(id) is some(head)
     and id < head.first_child <= head.children_end <= families.size
-    and head.members
-      == 1 + families[head.first_child..head.children_end].sum(each => Int(each.members))
+    and head.members == 1 + total_members(families, head.first_child, head.children_end)
 }
 
 spec fn members_of(children: [Id], families: [Family]) -> Int {
@@ -103,4 +102,31 @@ proof fn each_has_a_place(sequence: [Id], places: [Int]) {
 
   pigeonhole_in_range(places, place => place, 0, places.size)
   prove every place, id in sequence { id < places.size and places[id] == place }
+}
+
+spec fn total_members(families: [Family], from: Int, to: Int) -> Int {
+  require 0 <= from <= to <= families.size
+
+  families[from..to].sum(each => Int(each.members))
+}
+
+spec fn total_bytes(families: [Family], from: Int, to: Int) -> Int {
+  require 0 <= from <= to <= families.size
+
+  families[from..to].sum(each => Int(each.bytes))
+}
+
+proof fn totals_split(families: [Family], from: Int, middle: Int, to: Int) {
+  spec members = (total_members(families, from, middle), total_members(families, middle, to))
+  spec bytes = (total_bytes(families, from, middle), total_bytes(families, middle, to))
+
+  require 0 <= from <= middle <= to <= families.size
+
+  claim members.0 >= 0, members.1 >= 0, members.0 + members.1 == total_members(families, from, to)
+  claim bytes.0 >= 0, bytes.1 >= 0, bytes.0 + bytes.1 == total_bytes(families, from, to)
+}
+
+proof fn found_count_rises(targets: [Id], count: Int) {
+  require 0 <= count <= targets.size
+  claim found_count(targets[..count]) <= found_count(targets)
 }

@@ -53,6 +53,8 @@ pub fn Block.cell_count(self) -> Size { (@bytes.size - @cells_start) / cell_size
 pub fn Block.has_object(self, address: Address) -> Bool { is_marked(@starts, address) }
 
 pub fn Block.parts(self, object: Address) -> Parts {
+  proved require data_address(@bytes, object) <= @bytes.size
+  claim never panics
   claim result.data_start == data_address(@bytes, object)
   claim result.links_start == link_address(@bytes, object, 0)
   claim result.link_count == @links_of(object).size
@@ -65,12 +67,17 @@ pub fn Block.parts(self, object: Address) -> Parts {
 // Returns the address of one of an object's links. They vary in width, so this steps over the
 // earlier ones.
 pub fn Block.find_link(self, object: Address, slot: Int) -> Address? {
+  proved require @is_well_formed() and @has_object(object)
+  claim never panics
   claim (result is not none) == (0 <= slot < @links_of(object).size)
-  claim if result is some(at) { at == link_address(@bytes, object, slot) }
+  claim if result is some(at) {
+    at == link_address(@bytes, object, slot) and at + width_at(@bytes, at) <= @objects_end
+  }
 
   parts = @parts(object)
   if not 0 <= slot < parts.link_count { return none }
 
+  proof links_are_inside(@bytes, object)
   var at = parts.links_start
   for passed in 0..slot {
     invariant at == link_address(@bytes, object, passed)
@@ -84,7 +91,9 @@ pub fn Block.find_link(self, object: Address, slot: Int) -> Address? {
 // Returns the object that the link at this address leads to.
 pub fn Block.target(self, at: Size) -> Address? {
   proved require @is_well_formed() and @leads_to(at) != nowhere
+  proved require at + width_at(@bytes, at) <= @objects_end
   claim result == @leads_to(at)
+  claim never panics
 
   proof cell_is_at_position(@cells(), at)
   match link.load(@bytes, at) {

@@ -107,7 +107,7 @@ pub spec fn link_address(bytes: [u8], object: Address, slot: Int) -> Int {
   previous + width_at(bytes, previous)
 }
 
-spec fn end_address(bytes: [u8], object: Address) -> Int {
+pub spec fn end_address(bytes: [u8], object: Address) -> Int {
   link_address(bytes, object, header_at(bytes, object).link_count)
 }
 

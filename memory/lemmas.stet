@@ -18,6 +18,24 @@ proof fn links_are_inside(bytes: [u8], object: Address) {
   }
 }
 
+pub proof fn Block.object_is_inside(self, object: Address) {
+  spec end = end_address(@bytes, object)
+  spec link_count = @links_of(object).size
+  spec data_size = @data_of(object).size
+
+  require @is_well_formed(), @has_object(object)
+
+  claim end <= @objects_end and link_address(@bytes, object, 0) + link_count <= end
+  claim every slot in 0..link_count { link_address(@bytes, object, slot + 1) <= end }
+  claim object
+      + Header { link_count: u16(link_count), data_size: u16(data_size) }.size()
+      + data_size
+    <= link_address(@bytes, object, 0)
+
+  links_are_inside(@bytes, object)
+  links_are_apart(@bytes, object, 0, link_count)
+}
+
 spec fn has_same_shape(before: [u8], after: [u8], object: Address) -> Bool {
   header_at(after, object) == header_at(before, object)
     and data_address(after, object) == data_address(before, object)
