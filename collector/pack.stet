@@ -6,7 +6,7 @@ import ./layout { Layout }
 pub fn write(heap: Block, graph: Graph, layout: Layout) -> Block {
   require layout.size <= heap.bytes.size
   proved require heap.is_sound() and graph.is_valid() and graph.describes(heap)
-  proved require layout.places_each_of(graph)
+  proved require layout.is_plan_for(graph)
   claim result.is_sound() and result.cell_count() == 0 and result.bytes.size == heap.bytes.size
   claim is_packed(result, heap, Moves { ids: graph.ids, addresses: layout.addresses })
 
