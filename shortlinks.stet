@@ -130,7 +130,12 @@ pub fn TinyHeap.add(edit self, data: [u8], links: [Ref?] = []) -> Ref fails Refu
   claim never allocates
 
   for target in links { _ = @address_of_any(target) }
-  address = @block.add(data, links.size, slot => links[slot]?.address) else fail :full
+  address = @block.add(
+    data,
+    links.size,
+    proof_only(links.map(target => target?.address)),
+    slot => links[slot]?.address,
+  ) else fail :full
   @stamps.note_added(address, @block.bytes[address..@block.objects_end])
   prove every other: Address {
     if before.block.has_object(other) { other < address and @ref_to(other) == before.ref_to(other) }

@@ -147,6 +147,7 @@ pub spec fn Graph.is_valid(self) -> Bool {
     and @has_unbroken_links()
     and @is_breadth_first()
     and @objects.size < no_object
+    and (every object in @objects { object.body_size > 0 })
     and @objects.sum(object => object.narrow_size()) <= link.long_reach
     and (@objects.size == 0 or @objects.size == found_count(@targets))
     and (every target in @targets { target == no_object or target < @objects.size })

@@ -6,6 +6,7 @@
 // to be, and no layout of the same order is smaller.
 part layout_proofs, lineup
 
+import ../memory/block { Address, planned_address }
 import ../memory/link
 import ./graph { Graph, Id, no_object }
 import ./order { Order, arrange, has_each_once }

@@ -231,3 +231,111 @@ proof fn links_take_a_byte(lineup: Lineup) {
     stretch_is_no_longer(growth, growth, 0, graph.targets.size)
   }
 }
+
+proof fn addresses_rise(lineup: Lineup, growth: List<i32>, turn: Int, later: Int) {
+  require lineup.is_valid(), lineup.is_exact(growth), 0 <= turn <= later <= lineup.sequence.size
+  decreases later - turn
+  claim lineup.address(growth, turn) + later - turn <= lineup.address(growth, later)
+
+  if turn < later {
+    addresses_rise(lineup, growth, turn, later - 1)
+    links_rise(lineup, growth, later - 1, 0, lineup.links(later - 1).size)
+  }
+}
+
+proof fn links_rise(lineup: Lineup, growth: List<i32>, turn: Int, slot: Int, later: Int) {
+  require lineup.is_valid(), lineup.is_exact(growth), 0 <= turn < lineup.sequence.size
+  require 0 <= slot <= later <= lineup.links(turn).size
+  decreases later - slot
+  claim lineup.link_address(growth, turn, slot) + later - slot
+    <= lineup.link_address(growth, turn, later)
+
+  if slot < later { links_rise(lineup, growth, turn, slot, later - 1) }
+}
+
+pub proof fn Layout.is_inside_its_size(self, graph: Graph) {
+  spec lineup = Lineup { graph, sequence: @sequence }
+
+  require @is_plan_for(graph)
+
+  claim every address in @addresses { 0 <= address < @size }
+
+  prove every turn, id in @sequence { 0 <= @addresses[id] < @size } by {
+    addresses_rise(lineup, @growth, 0, turn)
+    addresses_rise(lineup, @growth, turn, @sequence.size)
+  }
+
+  prove every id in 0..@sequence.size { 0 <= @addresses[id] < @size }
+}
+
+pub spec fn Layout.new_targets(self, graph: Graph, id: Int) -> [Address?] {
+  graph.links_of(id).map(target => if target == no_object {
+    none
+  } else {
+    Address.of(@addresses.get(target) else -1)
+  })
+}
+
+// Giving each link the fewest bytes as it's written puts it just where the layout does.
+pub proof fn Layout.links_go_as_planned(self, graph: Graph, turn: Int) {
+  spec lineup = Lineup { graph, sequence: @sequence }
+  spec id = @sequence[turn]
+  spec targets = @new_targets(graph, id)
+  spec first = @addresses[id] + graph.objects[id].body_size
+
+  require @is_plan_for(graph), @size <= link.long_reach, 0 <= turn < @sequence.size
+
+  claim planned_address(first, targets, targets.size) == lineup.address(@growth, turn + 1) <= @size
+  claim every slot, target in targets {
+    if target is some(to) { to != planned_address(first, targets, slot) }
+  } by {
+    link_goes_as_planned(self, graph, turn, slot)
+    links_rise(lineup, @growth, turn, 0, slot)
+    links_rise(lineup, @growth, turn, slot, targets.size)
+    if lineup.target_turn(turn, slot) is some(other) {
+      addresses_rise(lineup, @growth, min(other, turn), turn)
+      addresses_rise(lineup, @growth, turn + 1, max(other, turn + 1))
+    }
+  }
+
+  link_goes_as_planned(self, graph, turn, targets.size)
+  addresses_rise(lineup, @growth, turn + 1, @sequence.size)
+}
+
+proof fn link_goes_as_planned(layout: Layout, graph: Graph, turn: Int, slot: Int) {
+  spec lineup = Lineup { graph, sequence: layout.sequence }
+  spec id = layout.sequence[turn]
+  spec first = layout.addresses[id] + graph.objects[id].body_size
+
+  require layout.is_plan_for(graph),
+    layout.size <= link.long_reach,
+    0 <= turn < layout.sequence.size
+  require 0 <= slot <= lineup.links(turn).size
+  decreases slot
+
+  claim planned_address(first, layout.new_targets(graph, id), slot)
+    == lineup.link_address(layout.growth, turn, slot)
+
+  if slot > 0 {
+    link_goes_as_planned(layout, graph, turn, slot - 1)
+    target_is_at_its_turn(layout, graph, turn, slot - 1)
+    prove width(layout.growth, lineup.links_before(turn) + slot - 1)
+      == lineup.needed_width(layout.growth, turn, slot - 1)
+  }
+}
+
+proof fn target_is_at_its_turn(layout: Layout, graph: Graph, turn: Int, slot: Int) {
+  spec lineup = Lineup { graph, sequence: layout.sequence }
+  spec target = layout.new_targets(graph, layout.sequence[turn])[slot]
+
+  require layout.is_plan_for(graph), layout.size <= link.long_reach
+  require 0 <= turn < layout.sequence.size, 0 <= slot < lineup.links(turn).size
+
+  claim if lineup.target_turn(turn, slot) is some(other) {
+    target is some(address) and address == lineup.address(layout.growth, other)
+  } else {
+    target is none
+  }
+
+  layout.is_inside_its_size(graph)
+}

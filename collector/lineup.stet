@@ -50,14 +50,7 @@ pub spec fn Layout.is_plan_for(self, graph: Graph) -> Bool {
 
 spec fn Lineup.needed_width(self, growth: [i32], turn: Int, slot: Int) -> Int {
   target = @target_turn(turn, slot) else return 1
-  distance = @address(growth, target) - @link_address(growth, turn, slot)
-  if distance.abs() <= link.short_reach {
-    1
-  } else if distance.abs() <= link.medium_reach {
-    2
-  } else {
-    3
-  }
+  link.fewest_bytes(@address(growth, target) - @link_address(growth, turn, slot))
 }
 
 pub spec fn Lineup.address(self, growth: [i32], turn: Int) -> Int {

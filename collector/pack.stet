@@ -1,18 +1,23 @@
 // Copies the reachable objects to a new block, where a layout says that they go.
 import ../memory/block { Address, Block }
 import ./graph { Graph, Id, no_object }
-import ./layout { Layout }
+import ./layout { Layout, Lineup }
 
 pub fn write(heap: Block, graph: Graph, layout: Layout) -> Block {
   require layout.size <= heap.bytes.size
   proved require heap.is_sound() and graph.is_valid() and graph.describes(heap)
   proved require layout.is_plan_for(graph)
   claim result.is_sound() and result.cell_count() == 0 and result.bytes.size == heap.bytes.size
+  claim result.objects_end == layout.size
+  claim never panics
   claim is_packed(result, heap, Moves { ids: graph.ids, addresses: layout.addresses })
 
+  spec lineup = Lineup { graph, sequence: layout.sequence }
+  proof layout.is_inside_its_size(graph)
   var packed = Block.new(heap.bytes.size)
   for turn, id in layout.sequence {
     invariant packed.is_well_formed() and packed.cells_start == packed.bytes.size == heap.bytes.size
+    invariant packed.objects_end == lineup.address(layout.growth, turn)
     invariant every n in 0..turn {
       has_copy(packed, heap, graph, layout.addresses, layout.sequence[n])
     }
@@ -29,11 +34,16 @@ pub fn write(heap: Block, graph: Graph, layout: Layout) -> Block {
       }
     }
 
+    proof heap.object_is_inside(graph.objects[id].address)
+    proof layout.links_go_as_planned(graph, turn)
     parts = heap.parts(graph.objects[id].address)
     targets = graph.links(id)
-    address = packed.add(heap.bytes[parts.data_start..parts.links_start], targets.size, slot => {
-      if targets[slot] == no_object { none } else { Address(layout.addresses[targets[slot]]) }
-    })
+    address = packed.add(
+      heap.bytes[parts.data_start..parts.links_start],
+      targets.size,
+      proof_only(layout.new_targets(graph, id)),
+      slot => new_address(layout, targets[slot]),
+    )
 
     // Links to this object may be written already, so anywhere else would break them.
     if address != Address(layout.addresses[id]) { panic("an object isn't where its layout says") }
@@ -43,6 +53,10 @@ pub fn write(heap: Block, graph: Graph, layout: Layout) -> Block {
   prove every id in 0..graph.objects.size { has_copy(packed, heap, graph, layout.addresses, id) }
   proof copies_are_packed(packed, heap, graph, layout.addresses)
   packed
+}
+
+fn new_address(layout: Layout, id: Id) -> Address? {
+  if id == no_object { none } else { Address(layout.addresses[id]) }
 }
 
 // Where each object went: its id by its old address, and then its new address by its id.

@@ -105,25 +105,36 @@ pub fn Block.target(self, at: Size) -> Address? {
 
 // Adds an object after the others, with each link as narrow as its target allows. Returns none if
 // there's no room.
-pub fn Block.add(edit self, data: [u8], link_count: Size, target: fn(Int) -> Address?) -> Address? {
+pub fn Block.add(
+  edit self,
+  data: [u8],
+  link_count: Size,
+  targets: ProofOnly<List<Address?>>,
+  target: fn(Int) -> Address?,
+) -> Address? {
   spec before = old self
+  spec first = before.objects_end + header.size_for(link_count, data.size) + data.size
+  spec planned_end = planned_address(first, targets, link_count)
 
-  proved require @is_well_formed()
+  proved require @is_well_formed() and targets.size == link_count
+  proved require every slot in 0..link_count { target(slot) == targets[slot] }
+
+  // A link can't lead to its own address, which would read as empty.
+  proved require every slot in 0..link_count {
+    if targets[slot] is some(to) { to != planned_address(first, targets, slot) }
+  }
+
   claim @is_well_formed() and @root == before.root and @cells_start == before.cells_start
-  claim if result is none {
-    identical(self, before) and @free() < 5 + data.size + 3 * link_count
-  }
-
+  claim (result is none) == (planned_end > @cells_start)
   claim if result is some(object) {
-    object == before.objects_end and not before.has_object(object) and @has_object(object)
-  }
-
-  claim if result is some(object) {
-    @data_of(object) == data and @links_of(object).size == link_count
-  }
-
-  claim if result is some(object) {
-    every slot in 0..link_count { @links_of(object)[slot] == target(slot) }
+    object == before.objects_end
+      and @objects_end == planned_end
+      and not before.has_object(object)
+      and @has_object(object)
+      and @data_of(object) == data
+      and @links_of(object) == targets
+  } else {
+    identical(self, before)
   }
 
   claim every other: Address { other == result or @keeps(before, other) }
@@ -134,25 +145,22 @@ pub fn Block.add(edit self, data: [u8], link_count: Size, target: fn(Int) -> Add
   links_start = data_start + data.size
 
   var end = links_start
-  spec var planned: [Int] = [links_start]
   for slot in 0..link_count {
-    invariant planned.size == slot + 1 and planned[0] == links_start and planned[slot] == end
-    invariant links_start <= end <= links_start + 3 * slot
-    invariant every n in 0..slot {
-      links_start <= planned[n] < planned[n + 1] <= end
-        and planned[n + 1] == planned[n] + link.between(planned[n], target(n)).narrowest_width()
-    }
+    invariant end == planned_address(first, targets, slot)
 
     end += link.between(end, target(slot)).narrowest_width()
-    spec planned = planned + [end]
   }
 
   if end - start > @free() { return none }
 
   header.store(edit @bytes, start, counts)
-  spec with_header = @bytes
   @bytes[data_start..links_start].copy_from(data)
   spec with_data = @bytes
+  spec planned = range_list(0, link_count + 1).map(slot => planned_address(first, targets, slot))
+  prove every slot in 0..link_count { links_start <= planned[slot] < planned[slot + 1] <= end } by {
+    planned_addresses_rise(first, targets, slot + 1, link_count)
+  }
+
   var at = links_start
   for slot in 0..link_count {
     invariant at == planned[slot] and @bytes.size == with_data.size
@@ -160,10 +168,12 @@ pub fn Block.add(edit self, data: [u8], link_count: Size, target: fn(Int) -> Add
     invariant every n in 0..slot {
       planned[n + 1] <= at
         and width_at(@bytes, planned[n]) == planned[n + 1] - planned[n]
-        and link_at(@bytes, planned[n]) == link.between(planned[n], target(n))
+        and link_at(@bytes, planned[n]) == link.between(planned[n], targets[n])
     }
 
     value = link.between(at, target(slot))
+    prove value.fits(value.narrowest_width())
+      and at + value.narrowest_width() == planned[slot + 1] <= @bytes.size
     spec earlier = @bytes
     link.store(edit @bytes, at, value.narrowest_width(), value)
     prove every n in 0..slot {
@@ -176,6 +186,7 @@ pub fn Block.add(edit self, data: [u8], link_count: Size, target: fn(Int) -> Add
     at += value.narrowest_width()
   }
 
+  prove start < @starts.size * 64
   mark(edit @starts, start)
   @objects_end = end
   prove header_at(@bytes, Address(start)) == counts
@@ -338,6 +349,8 @@ fn is_marked(bits: [u64], address: Int) -> Bool {
 }
 
 fn mark(edit bits: [u64], address: Size) {
+  proved require address < bits.size * 64
+  claim never panics
   claim every other: Address {
     is_marked(bits, other) == (other == address or is_marked(old bits, other))
   }

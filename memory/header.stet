@@ -17,6 +17,10 @@ pub fn Header.size(self) -> Int {
   if is_short { 1 } else { long_size }
 }
 
+pub spec fn size_for(link_count: Int, data_size: Int) -> Int {
+  if data_size < 32 and link_count * 32 + data_size < long_marker { 1 } else { long_size }
+}
+
 // Returns the size of the header that starts with this byte.
 pub fn size_of(first_byte: u8) -> Int {
   if first_byte == long_marker { long_size } else { 1 }

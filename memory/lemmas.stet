@@ -356,3 +356,8 @@ proof fn checked_block_is_sound(block: Block, objects: [u8], links: [Size]) {
     shape_is_kept(objects, block.bytes, object)
   }
 }
+
+pub proof fn planned_addresses_rise(first: Int, targets: [Address?], slot: Int, later: Int) {
+  require 0 <= slot <= later
+  claim planned_address(first, targets, slot) <= planned_address(first, targets, later)
+}

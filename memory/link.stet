@@ -50,6 +50,11 @@ pub fn width_for(distance: Int) -> Width {
   1 + Int(is_past_short) + Int(is_past_medium)
 }
 
+// The same, for claims.
+pub spec fn fewest_bytes(distance: Int) -> Int {
+  if distance.abs() <= short_reach { 1 } else if distance.abs() <= medium_reach { 2 } else { 3 }
+}
+
 pub fn Link.narrowest_width(self) -> Width {
   if self is :direct(distance) { width_for(distance) } else { 1 }
 }
