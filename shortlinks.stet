@@ -4,8 +4,8 @@
 pub module
 
 import ./collector/graph { Graph, no_object }
-import ./collector/layout { Layout }
-import ./collector/order
+import ./collector/layout { Layout, Lineup }
+import ./collector/order { arrange }
 import ./collector/pack { Moves }
 import ./memory/block { Address, Block }
 import ./memory/stamps { Stamp, Stamps }
@@ -70,8 +70,12 @@ pub type Packed {
   new_stamps: Stamps,
   moves: Moves,
 }
+  claim @moves.is_in_range()
 
 pub fn TinyHeap.new(capacity: Capacity) -> TinyHeap {
+  claim result.capacity() == capacity and result.used() == 0 and result.root() is none
+  claim every object: Ref { not result.has(object) }
+
   empty = Block.new(capacity)
   TinyHeap { stamps: Stamps.new(empty.image(), 0), block: empty }
 }
@@ -106,6 +110,7 @@ pub fn TinyHeap.set_root(edit self, object: Ref?) fails Refusal {
   claim if succeeds { @root() == object }
   claim every other: Ref { @keeps(old self, other) }
   claim never allocates
+  claim never panics
 
   @block.root = @address_of_any(object)
 }
@@ -128,6 +133,7 @@ pub fn TinyHeap.add(edit self, data: [u8], links: [Ref?] = []) -> Ref fails Refu
   }
 
   claim never allocates
+  claim never panics
 
   for target in links { _ = @address_of_any(target) }
   address = @block.add(
@@ -151,6 +157,7 @@ pub fn TinyHeap.add(edit self, data: [u8], links: [Ref?] = []) -> Ref fails Refu
 pub fn TinyHeap.data(self, object: Ref) -> [u8] fails Refusal {
   claim if @has(object) { succeeds and result == @data_of(object) } else { fails :stale_ref }
   claim never allocates
+  claim never panics
 
   parts = @block.parts(@address_of(object))
   @block.bytes[parts.data_start..parts.links_start]
@@ -175,6 +182,7 @@ pub fn TinyHeap.set_data(edit self, object: Ref, offset: Int, data: [u8]) fails 
 
   claim @root() == before.root() and every other: Ref { other == object or @keeps(before, other) }
   claim never allocates
+  claim never panics
 
   size = @data(object).size
   if not 0 <= offset <= size - data.size { fail :outside_data }
@@ -184,6 +192,7 @@ pub fn TinyHeap.set_data(edit self, object: Ref, offset: Int, data: [u8]) fails 
 pub fn TinyHeap.link_count(self, object: Ref) -> Size fails Refusal {
   claim if @has(object) { succeeds and result == @links_of(object).size } else { fails :stale_ref }
   claim never allocates
+  claim never panics
 
   @block.parts(@address_of(object)).link_count
 }
@@ -194,6 +203,7 @@ pub fn TinyHeap.link(self, object: Ref, slot: Int) -> Ref? fails Refusal {
   claim if not @has(object) { fails :stale_ref }
   claim if succeeds { result == @links_of(object)[slot] and @is_target(result) }
   claim never allocates
+  claim never panics
 
   at = @block.find_link(@address_of(object), slot) else fail :no_such_link
   @block.target(at).map(address => @ref_to(address))
@@ -215,6 +225,7 @@ pub fn TinyHeap.set_link(edit self, object: Ref, slot: Int, target: Ref?) fails 
   claim if succeeds { @has(object) and @data_of(object) == before.data_of(object) }
   claim @root() == before.root() and every other: Ref { other == object or @keeps(before, other) }
   claim never allocates
+  claim never panics
 
   if not 0 <= slot < @link_count(object) { fail :no_such_link }
   if not @block.set_link(object.address, slot, @address_of_any(target)) { fail :full }
@@ -267,10 +278,34 @@ pub fn TinyHeap.collect(self) -> Packed fails NoRoom {
     }
   }
 
+  // No layout in any of the orders is smaller, whatever widths it gives its links, and none in an
+  // earlier order is as small. A collection only fails if none of them fits.
+  spec traced = Graph.trace(@block)
+  claim every order: Order {
+    if arrange(traced, order) returns sequence {
+      lineup = Lineup { graph: traced, sequence }
+      if succeeds {
+        lineup.loses_to(result.heap.used(), Int(order) < Int(result.order))
+      } else {
+        lineup.takes_at_least(@capacity() + 1)
+      }
+    }
+  }
+
+  // The winner is a layout in the order that it names.
+  claim if succeeds {
+    Lineup { graph: traced, sequence: arrange(traced, result.order) }.can_take(result.heap.used())
+  }
+
+  // Counting the collections is all that could panic, after 2^63 of them.
+  claim never panics except [Stamps.next]
+  claim terminates
+
   graph = Graph.trace(@block)
   layout = Layout.smallest(graph)
   if layout.size > @capacity() { fail NoRoom { needed: layout.size, capacity: @capacity() } }
 
+  proof layout.is_inside_its_size(graph)
   new_stamps = @stamps.next(@image(), layout.size)
   heap = TinyHeap { block: pack.write(@block, graph, layout), stamps: new_stamps }
   packed = Packed {
@@ -301,6 +336,7 @@ pub fn TinyHeap.collect(self) -> Packed fails NoRoom {
 // its object wasn't kept.
 pub fn Packed.moved(self, object: Ref) -> Ref? fails Refusal {
   claim if @knows(object) { succeeds and result == @new_ref(object) } else { fails :stale_ref }
+  claim never panics
 
   if object.stamp != @old_stamps.at(object.address) { fail :stale_ref }
   id = @moves.ids.get(object.address) else fail :stale_ref

@@ -32,6 +32,7 @@ data Span { distance: i32, links_before_target: u16 }
 
 pub fn Layout.smallest(graph: Graph) -> Layout {
   proved require graph.is_valid()
+  claim never panics
   claim result.is_plan_for(graph) and result.sequence == arrange(graph, result.order)
   claim every order: Order {
     if arrange(graph, order) returns sequence {
@@ -69,7 +70,9 @@ pub fn Layout.smallest(graph: Graph) -> Layout {
 
 // Returns none as soon as it's clear that the layout won't be smaller than size_to_beat.
 fn Layout.plan(graph: Graph, order: Order, size_to_beat: Int) -> Layout? {
-  proved require graph.is_valid()
+  proved require graph.is_valid() and size_to_beat >= 0
+  claim never panics
+  claim if size_to_beat > 3 * link.long_reach { result is not none }
   claim if result is some(layout) {
     layout.is_plan_for(graph)
       and layout.order == order
@@ -83,24 +86,27 @@ fn Layout.plan(graph: Graph, order: Order, size_to_beat: Int) -> Layout? {
 
   sequence = arrange(graph, order)
   spec lineup = Lineup { graph, sequence }
+  proof totals_ignore_the_order(lineup)
   var places = List.filled(graph.objects.size, Place { address: 0, links_before: 0 })
   var narrow_size = 0, link_count = 0
   for turn, id in sequence {
     invariant places.size == sequence.size and has_places(lineup, places, turn)
     invariant narrow_size == lineup.narrow_address(turn) and link_count == lineup.links_before(turn)
 
+    proof totals_rise(lineup, turn + 1, sequence.size)
+    proof totals_rise(lineup, turn, turn + 1)
     object = graph.objects[id]
     places[id] = Place { address: i32(narrow_size), links_before: u16(link_count) }
     narrow_size += Int(object.body_size) + object.link_count
     link_count += object.link_count
   }
 
-  proof totals_ignore_the_order(lineup)
   links = spans(graph, sequence, places)
   proof spans_stand_for_links(lineup, links)
   growth = try widen(links, size_to_beat - narrow_size)
-  addresses = places.map(place => place.address + growth[place.links_before])
   proof widths_are_exact(lineup, links, growth)
+  proof places_are_inside(lineup, places)
+  addresses = places.map(place => place.address + growth[place.links_before])
   prove every turn, id in sequence { addresses[id] == lineup.address(growth, turn) }
   Layout {
     order,
@@ -115,14 +121,21 @@ fn Layout.plan(graph: Graph, order: Order, size_to_beat: Int) -> Layout? {
 fn spans(graph: Graph, sequence: [Id], places: [Place]) -> List<Span> {
   spec lineup = Lineup { graph, sequence }
 
-  proved require lineup.is_valid() and has_places(lineup, places, sequence.size)
+  proved require lineup.is_valid()
+    and places.size == sequence.size
+    and has_places(lineup, places, sequence.size)
   claim result.size == graph.targets.size and has_spans(lineup, result, sequence.size)
+  claim never panics
 
+  proof totals_ignore_the_order(lineup)
+  proof places_are_inside(lineup, places)
   var all = List.filled(graph.targets.size, Span { distance: 0, links_before_target: 0 }), n = 0
   for turn, id in sequence {
     invariant all.size == graph.targets.size and n == lineup.links_before(turn)
     invariant has_spans(lineup, all, turn)
 
+    proof totals_rise(lineup, turn + 1, sequence.size)
+    proof totals_rise(lineup, turn, turn + 1)
     spec before = all
     var at = places[id].address + graph.objects[id].body_size
     for slot, target in graph.links(id) {
@@ -157,6 +170,8 @@ fn spans(graph: Graph, sequence: [Id], places: [Place]) -> List<Span> {
 // by total_to_beat or more.
 fn widen(links: [Span], total_to_beat: Int) -> List<i32>? {
   proved require points_the_right_way(links)
+  proved require links.size <= link.long_reach
+  claim never panics
   claim terminates
 
   // Each link ends up just as wide as its final distance calls for.
@@ -166,6 +181,11 @@ fn widen(links: [Span], total_to_beat: Int) -> List<i32>? {
 
   claim if result is some(final) {
     every i in 0..links.size { width(final, i) == needed_width(links, final, i) }
+  }
+
+  claim if total_to_beat > 2 * links.size { result is not none }
+  claim if result is some(final) {
+    every total in final { 0 <= total <= 2 * links.size }
   }
 
   // No other widths that let every link reach would take less.
@@ -187,7 +207,7 @@ fn widen(links: [Span], total_to_beat: Int) -> List<i32>? {
       if all_reach(links, rival) { is_no_wider(growth, rival) }
     }
 
-    invariant growth[links.size] <= 2 * links.size
+    invariant every total in growth { 0 <= total <= 2 * links.size }
     decreases 2 * links.size - growth[links.size]
 
     var total = 0
@@ -196,6 +216,7 @@ fn widen(links: [Span], total_to_beat: Int) -> List<i32>? {
         and next[0] == 0
         and next[i] == total
         and 0 <= total <= 2 * i
+      invariant every done in 0..=i { 0 <= next[done] <= 2 * done }
       invariant every done in 0..i { width(next, done) == needed_width(links, growth, done) }
 
       distance = Int(span.distance) + growth[span.links_before_target] - growth[i]

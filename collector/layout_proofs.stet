@@ -103,6 +103,7 @@ proof fn totals_ignore_the_order(lineup: Lineup) {
 
   claim lineup.links_before(count) == graph.targets.size
   claim lineup.bodies_before(count) == graph.objects.sum(object => Int(object.body_size))
+  claim lineup.narrow_address(count) <= link.long_reach
 
   ids = lineup.sequence.map(id => Int(id))
   prove every id in 0..count {
@@ -338,4 +339,27 @@ proof fn target_is_at_its_turn(layout: Layout, graph: Graph, turn: Int, slot: In
   }
 
   layout.is_inside_its_size(graph)
+}
+
+proof fn places_are_inside(lineup: Lineup, places: [Place]) {
+  spec count = lineup.sequence.size
+
+  require lineup.is_valid(), places.size == count, has_places(lineup, places, count)
+
+  claim every place in places {
+    0 <= place.address <= lineup.narrow_address(count)
+      and place.links_before <= lineup.links_before(count)
+  }
+
+  prove every turn, id in lineup.sequence {
+    0 <= places[id].address <= lineup.narrow_address(count)
+      and places[id].links_before <= lineup.links_before(count)
+  } by {
+    totals_rise(lineup, turn, count)
+  }
+
+  prove every id in 0..count {
+    0 <= places[id].address <= lineup.narrow_address(count)
+      and places[id].links_before <= lineup.links_before(count)
+  }
 }

@@ -17,6 +17,12 @@ pub spec fn Lineup.takes_at_least(self, size: Int) -> Bool {
   }
 }
 
+pub spec fn Lineup.can_take(self, size: Int) -> Bool {
+  any growth: List<i32> {
+    @is_exact(growth) and @address(growth, @sequence.size) == size
+  }
+}
+
 // Whether a layout of this size beats every layout of this sequence.
 pub spec fn Lineup.loses_to(self, size: Int, wins_ties: Bool) -> Bool {
   @takes_at_least(if wins_ties { size + 1 } else { size })

@@ -67,6 +67,11 @@ pub spec fn Moves.of(self, object: Address?) -> Address? {
   if id == no_object { none } else { Address.of(try @addresses.get(id)) }
 }
 
+pub spec fn Moves.is_in_range(self) -> Bool {
+  (every id in @ids { id == no_object or id < @addresses.size })
+    and every address in @addresses { 0 <= address <= 65_535 }
+}
+
 // Whether one block has just the reachable objects of the other, with the same data and links.
 pub spec fn is_packed(packed: Block, heap: Block, moves: Moves) -> Bool {
   packed.root == moves.of(heap.root)
