@@ -410,8 +410,4 @@ proof fn links_are_kept(before: TinyHeap, after: TinyHeap, object: Ref) {
   }
 
   claim after.links_of(object) == before.links_of(object)
-
-  prove every slot in 0..before.links_of(object).size {
-    after.links_of(object)[slot] == before.links_of(object)[slot]
-  }
 }

@@ -248,6 +248,9 @@ proof fn reached_is_traced(graph: Graph, heap: Block, object: Address, steps: In
       }
     } by {
       reached_is_traced(graph, heap, parent, steps - 1)
+
+      // The parent was traced, and so was each of its links.
+      prove are_ids_of(graph.links_of(graph.ids[parent]), heap.links_of(parent), graph.addresses())
     }
   }
 }
@@ -291,12 +294,6 @@ proof fn objects_fit(graph: Graph, heap: Block) {
 
   claim graph.objects.sum(object => object.narrow_size()) <= heap.objects_end
   claim graph.objects.size + graph.targets.size <= heap.objects_end
-
-  prove every object in graph.objects {
-    object.address + object.narrow_size() <= end_address(heap.bytes, object.address)
-  } by {
-    heap.object_is_inside(object.address)
-  }
 
   objects_fit_below(graph.objects, heap.objects_end)
 }

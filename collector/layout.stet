@@ -207,7 +207,6 @@ fn widen(links: [Span], total_to_beat: Int) -> List<i32>? {
       if all_reach(links, rival) { is_no_wider(growth, rival) }
     }
 
-    invariant every total in growth { 0 <= total <= 2 * links.size }
     decreases 2 * links.size - growth[links.size]
 
     var total = 0
@@ -217,6 +216,8 @@ fn widen(links: [Span], total_to_beat: Int) -> List<i32>? {
         and next[i] == total
         and 0 <= total <= 2 * i
       invariant every done in 0..=i { 0 <= next[done] <= 2 * done }
+
+      // A pass gives each link the width that it needs in the layout of the pass before.
       invariant every done in 0..i { width(next, done) == needed_width(links, growth, done) }
 
       distance = Int(span.distance) + growth[span.links_before_target] - growth[i]

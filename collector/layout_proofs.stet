@@ -38,9 +38,6 @@ proof fn widening_brings_nothing_closer(links: [Span], growth: [i32], wider: [i3
   require points_the_right_way(links), growth.size == links.size + 1, is_no_wider(growth, wider)
   claim every i in 0..links.size {
     needed_width(links, growth, i) <= needed_width(links, wider, i)
-  } by {
-    end = Int(links[i].links_before_target)
-    stretch_is_no_longer(growth, wider, min(i, end), max(i, end))
   }
 }
 
@@ -64,12 +61,6 @@ proof fn pass_is_needed(links: [Span], growth: [i32], next: [i32]) {
   }
 
   widening_brings_nothing_closer(links, growth, next)
-  prove every i in 0..growth.size {
-    0 <= next[i] - growth[i] <= next[links.size] - growth[links.size]
-  } by {
-    stretch_is_no_longer(growth, next, 0, i)
-    stretch_is_no_longer(growth, next, i, links.size)
-  }
 }
 
 spec fn has_places(lineup: Lineup, places: [Place], turns: Int) -> Bool {
@@ -150,7 +141,6 @@ proof fn span_stands_for_link(lineup: Lineup, links: [Span], turn: Int, slot: In
   if lineup.target_turn(turn, slot) is some(target) {
     totals_rise(lineup, target, lineup.sequence.size)
     totals_rise(lineup, min(target, turn), turn)
-    totals_rise(lineup, turn, turn + 1)
     totals_rise(lineup, turn + 1, max(target, turn + 1))
   }
 }
@@ -228,8 +218,6 @@ proof fn links_take_a_byte(lineup: Lineup) {
     prove every n in 0..graph.targets.size { width(growth, n) >= 1 } by {
       link_has_an_owner(lineup, lineup.sequence.size, n)
     }
-
-    stretch_is_no_longer(growth, growth, 0, graph.targets.size)
   }
 }
 
@@ -265,8 +253,6 @@ pub proof fn Layout.is_inside_its_size(self, graph: Graph) {
     addresses_rise(lineup, @growth, 0, turn)
     addresses_rise(lineup, @growth, turn, @sequence.size)
   }
-
-  prove every id in 0..@sequence.size { 0 <= @addresses[id] < @size }
 }
 
 pub spec fn Layout.new_targets(self, graph: Graph, id: Int) -> [Address?] {
@@ -290,8 +276,6 @@ pub proof fn Layout.links_go_as_planned(self, graph: Graph, turn: Int) {
   claim every slot, target in targets {
     if target is some(to) { to != planned_address(first, targets, slot) }
   } by {
-    link_goes_as_planned(self, graph, turn, slot)
-    links_rise(lineup, @growth, turn, 0, slot)
     links_rise(lineup, @growth, turn, slot, targets.size)
     if lineup.target_turn(turn, slot) is some(other) {
       addresses_rise(lineup, @growth, min(other, turn), turn)
@@ -356,10 +340,5 @@ proof fn places_are_inside(lineup: Lineup, places: [Place]) {
       and places[id].links_before <= lineup.links_before(count)
   } by {
     totals_rise(lineup, turn, count)
-  }
-
-  prove every id in 0..count {
-    0 <= places[id].address <= lineup.narrow_address(count)
-      and places[id].links_before <= lineup.links_before(count)
   }
 }

@@ -99,7 +99,6 @@ fn centered(graph: Graph) -> List<Id> {
     // These have a stretch, and their heads haven't been placed in it yet.
     spec waiting_end = if id < found.size { Int(found[id].first_child) } else { found.size }
 
-    invariant has_same_members(families, found) and sequence.size == found.size
     invariant places.size == id
       and every done, place in places { 0 <= place < sequence.size and sequence[place] == done }
     invariant are_apart(families, id, waiting_end)
@@ -138,7 +137,6 @@ inline fn share_out(edit families: [Family], id: Size, edit children: List<Id>) 
   children.clear()
   for child in family.first_child..family.children_end {
     invariant children.size == child - family.first_child
-    invariant every n, listed in children { listed == family.first_child + n }
     invariant members_of(children, families) == total_members(families, family.first_child, child)
 
     children.push(Id(child))
@@ -151,7 +149,6 @@ inline fn share_out(edit families: [Family], id: Size, edit children: List<Id>) 
   var low = family.start, high = family.start + family.members
   var goes_after = family.is_after_parent
   for turn, child in children {
-    invariant has_same_members(families, old families)
     invariant every other in 0..families.size {
       head.has_child(other) or families[other] == (old families)[other]
     }

@@ -91,7 +91,6 @@ proof fn children_were_sorted(head: Family, unsorted: [Id], children: [Id], fami
     any child in children { child == id }
   }
 
-  prove has_no_repeats(unsorted)
   prove every id in head.first_child..head.children_end { unsorted[id - head.first_child] == id }
 }
 
@@ -101,7 +100,6 @@ proof fn each_has_a_place(sequence: [Id], places: [Int]) {
   claim has_each_once(sequence, sequence.size)
 
   pigeonhole_in_range(places, place => place, 0, places.size)
-  prove every place, id in sequence { id < places.size and places[id] == place }
 }
 
 spec fn total_members(families: [Family], from: Int, to: Int) -> Int {

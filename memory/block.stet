@@ -95,7 +95,6 @@ pub fn Block.target(self, at: Size) -> Address? {
   claim result == @leads_to(at)
   claim never panics
 
-  proof cell_is_at_position(@cells(), at)
   match link.load(@bytes, at) {
     :empty => none
     :direct(distance) => Address(at + distance)
@@ -267,7 +266,6 @@ fn Block.store_link(edit self, at: Size, width: link.Width, value: Link) {
   claim @cells() == (old self).cells()
 
   link.store(edit @bytes, at, width, value)
-  prove @bytes[@cells_start..] == (old @bytes)[@cells_start..]
 }
 
 fn Block.set_cell(edit self, at: Address, target: Address) {
@@ -278,10 +276,8 @@ fn Block.set_cell(edit self, at: Address, target: Address) {
 
   spec n = position(@cells(), at)
   spec before = @cells()
-  proof cell_is_at_position(before, at)
   @bytes.store_be16(@find_cell(at) + 2, target)
   prove @cells().size == before.size and @cells()[n] == Cell { link: at, target }
-  prove every i in 0..before.size { i == n or @cells()[i] == before[i] }
   proof cell_was_set(before, @cells(), n)
 }
 
@@ -321,7 +317,6 @@ fn Block.insert_cell(edit self, at: Address) {
   prove @cells().size == before.size + 1 and @cells()[n].link == at
   prove every i in 0..n { @cells()[i] == before[i] }
   prove every i in n..before.size { @cells()[i + 1] == before[i] }
-  proof cell_was_added(before, @cells(), n)
 }
 
 fn Block.remove_cell(edit self, at: Address) {
@@ -331,17 +326,14 @@ fn Block.remove_cell(edit self, at: Address) {
 
   spec n = position(@cells(), at)
   spec before = @cells()
-  proof cell_is_at_position(before, at)
   cell = @find_cell(at)
   @bytes.copy_items(@cells_start, @cells_start + cell_size, cell - @cells_start)
 
   // Free memory is kept at zero, so that heaps with the same contents are equal.
   @bytes.store_be32(@cells_start, 0)
   @cells_start += cell_size
-  prove @cells().size == before.size - 1
   prove every i in 0..n { @cells()[i] == before[i] }
   prove every i in n..@cells().size { @cells()[i] == before[i + 1] }
-  proof cell_was_added(@cells(), before, n)
 }
 
 fn is_marked(bits: [u64], address: Int) -> Bool {

@@ -60,10 +60,8 @@ pub fn Block.load(image: [u8], capacity: Capacity) -> Block fails BadImage {
   cells = image[prefix_size + objects_size..]
   var starts = List.filled(capacity.ceil_div(64), u64(0)), links = List<Size>(), at = 0
   while at < objects.size {
-    invariant 0 <= at <= objects.size and starts.size == capacity.ceil_div(64)
+    // The objects so far don't overlap, and all their links are listed to be checked.
     invariant are_apart(objects, starts, at) and lists_every_link(objects, starts, links)
-    invariant is_rising(links)
-      and every earlier in links { earlier < at and holds_link(objects, earlier) }
 
     spec (start, old_starts, old_links) = (at, starts, links)
     mark(edit starts, at)
@@ -85,7 +83,6 @@ pub fn Block.load(image: [u8], capacity: Capacity) -> Block fails BadImage {
     root: if root == no_root { none } else { root },
   }
 
-  prove loaded.bytes[..objects_size] == objects and loaded.bytes[loaded.cells_start..] == cells
   proof checked_block_is_sound(loaded, objects, links)
   loaded
 }
@@ -106,10 +103,6 @@ fn scan_object(objects: [u8], start: Address, edit links: List<Size>) -> Size? {
   var at = data_start + counts.data_size
   for slot in 0..counts.link_count {
     invariant at == link_address(objects, start, slot)
-    invariant links.size == (old links).size + slot and links[..(old links).size] == old links
-    invariant every n in 0..slot {
-      links[(old links).size + n] == link_address(objects, start, n)
-    }
 
     width = link.width_of(try objects.get(at))
     if at + width > objects.size { return none }

@@ -12,9 +12,6 @@ proof fn links_are_inside(bytes: [u8], object: Address) {
   claim every slot in 0..header_at(bytes, object).link_count {
     at = link_address(bytes, object, slot)
     link_address(bytes, object, 0) <= at and at + width_at(bytes, at) <= end_address(bytes, object)
-  } by {
-    links_are_apart(bytes, object, 0, slot)
-    links_are_apart(bytes, object, slot + 1, header_at(bytes, object).link_count)
   }
 }
 
@@ -33,7 +30,6 @@ pub proof fn Block.object_is_inside(self, object: Address) {
     <= link_address(@bytes, object, 0)
 
   links_are_inside(@bytes, object)
-  links_are_apart(@bytes, object, 0, link_count)
 }
 
 spec fn has_same_shape(before: [u8], after: [u8], object: Address) -> Bool {
@@ -54,25 +50,12 @@ proof fn shape_is_kept(before: [u8], after: [u8], object: Address) {
   }
 
   claim has_same_shape(before, after, object)
-
-  prove header_at(after, object) == header_at(before, object)
-  prove every slot in 0..=header_at(before, object).link_count {
-    link_address(after, object, slot) == link_address(before, object, slot)
-  }
 }
 
 proof fn link_is_kept(before: [u8], after: [u8], at: Int) {
   require 0 <= at, at + width_at(before, at) <= min(before.size, after.size)
   require every i in at..at + width_at(before, at) { after[i] == before[i] }
   claim width_at(after, at) == width_at(before, at) and link_at(after, at) == link_at(before, at)
-}
-
-proof fn cell_is_at_position(cells: [Cell], at: Int) {
-  require is_in_order(cells)
-  claim if cells.any(cell => cell.link == at) {
-    n = position(cells, at)
-    n < cells.size and cells[n].link == at and cells[n].target == relayed_target(cells, at)
-  }
 }
 
 spec fn agree_except(cells: [Cell], others: [Cell], at: Int) -> Bool {
@@ -83,17 +66,6 @@ spec fn agree_except(cells: [Cell], others: [Cell], at: Int) -> Bool {
 
 spec fn Block.keeps_other_cells(self, before: Block, at: Int) -> Bool {
   agree_except(@cells(), before.cells(), at)
-}
-
-proof fn cell_was_added(fewer: [Cell], more: [Cell], n: Int) {
-  require 0 <= n <= fewer.size, more.size == fewer.size + 1
-  require every i in 0..n { more[i] == fewer[i] }
-  require every i in n..fewer.size { more[i + 1] == fewer[i] }
-  claim agree_except(fewer, more, more[n].link)
-  claim if is_in_order(more) { is_in_order(fewer) }
-  claim if is_in_order(fewer) and n == position(fewer, more[n].link) { is_in_order(more) }
-
-  prove more == fewer[..n] + [more[n]] + fewer[n..]
 }
 
 proof fn cell_was_set(before: [Cell], after: [Cell], n: Int) {
@@ -129,8 +101,6 @@ proof fn target_is_kept(before: Block, after: Block, at: Int) {
   require relayed_target(after.cells(), at) == relayed_target(before.cells(), at)
   claim width_at(after.bytes, at) == width_at(before.bytes, at)
   claim after.leads_to(at) == before.leads_to(at)
-
-  link_is_kept(before.bytes, after.bytes, at)
 }
 
 // An object keeps its links if all but its data is the same.
@@ -152,15 +122,6 @@ proof fn links_are_kept(before: Block, after: Block, object: Address) {
   claim after.links_of(object) == before.links_of(object)
 
   links_are_inside(before.bytes, object)
-  prove every slot in 0..header_at(before.bytes, object).link_count {
-    at = link_address(before.bytes, object, slot)
-    width_at(after.bytes, at) == width_at(before.bytes, at)
-      and after.leads_to(at) == before.leads_to(at)
-  } by {
-    target_is_kept(before, after, link_address(before.bytes, object, slot))
-  }
-
-  shape_is_kept(before.bytes, after.bytes, object)
 }
 
 proof fn object_is_kept(before: Block, after: Block, object: Address) {
@@ -176,7 +137,6 @@ proof fn object_is_kept(before: Block, after: Block, object: Address) {
   claim after.data_of(object) == before.data_of(object)
   claim after.links_of(object) == before.links_of(object)
 
-  links_are_inside(before.bytes, object)
   links_are_kept(before, after, object)
 }
 
@@ -223,8 +183,6 @@ proof fn data_was_set(before: Block, after: Block, object: Address) {
   claim after.links_of(object) == before.links_of(object)
   claim after.is_sound() and every other: Address { other == object or after.keeps(before, other) }
 
-  links_are_inside(before.bytes, object)
-  prove after.bytes[after.cells_start..] == before.bytes[before.cells_start..]
   links_are_kept(before, after, object)
   others_are_kept(before, after, object)
 }
@@ -281,7 +239,6 @@ proof fn object_was_added(before: Block, after: Block, object: Address) {
   claim after.is_well_formed() and not before.has_object(object)
   claim every other: Address { other == object or after.keeps(before, other) }
 
-  prove after.bytes[after.cells_start..] == before.bytes[before.cells_start..]
   prove every other: Address {
     if before.has_object(other) {
       other < object
@@ -292,8 +249,6 @@ proof fn object_was_added(before: Block, after: Block, object: Address) {
   } by {
     object_is_kept(before, after, other)
   }
-
-  prove are_apart(after.bytes, after.starts, after.objects_end)
 }
 
 proof fn object_was_scanned(
@@ -322,12 +277,6 @@ proof fn object_was_scanned(
   prove every i in old_links.size..links.size {
     links[i] == link_address(objects, object, i - old_links.size)
   }
-
-  prove every j in old_links.size..links.size {
-    every i in old_links.size..j { links[i] <= links[j] }
-  } by {
-    links_are_apart(objects, object, i - old_links.size, j - old_links.size)
-  }
 }
 
 proof fn checked_block_is_sound(block: Block, objects: [u8], links: [Size]) {
@@ -352,8 +301,6 @@ proof fn checked_block_is_sound(block: Block, objects: [u8], links: [Size]) {
     } by {
       link_is_kept(objects, block.bytes, link_address(objects, object, slot))
     }
-
-    shape_is_kept(objects, block.bytes, object)
   }
 }
 
