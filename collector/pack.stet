@@ -45,7 +45,8 @@ pub fn write(heap: Block, graph: Graph, layout: Layout) -> Block {
       slot => new_address(layout, targets[slot]),
     )
 
-    // Links to this object may be written already, so anywhere else would break them.
+    // Links to this object may be written already, so anywhere else would break them. It's proved
+    // not to happen.
     if address != Address(layout.addresses[id]) { panic("an object isn't where its layout says") }
   }
 

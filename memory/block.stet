@@ -103,7 +103,7 @@ pub fn Block.target(self, at: Size) -> Address? {
 }
 
 // Adds an object after the others, with each link as narrow as its target allows. Returns none if
-// there's no room.
+// there's no room. The list of targets is only there for the claims to name.
 pub fn Block.add(
   edit self,
   data: [u8],
