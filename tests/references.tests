@@ -65,6 +65,23 @@ test "heaps with the same bytes and different pasts stay apart after a collectio
   expect one.image() == other.image() and one.collect().heap.data(packed_root) fails :stale_ref
 }
 
+test "copies of a packed heap refuse each other's new objects, even if only their links differ" {
+  var heap = two_macros()
+  _ = heap.add("junk")
+  var one = heap.collect().heap
+  var other = copy one
+  added = one.add("same", [none])
+  _ = other.add("same", [other.root()])
+  expect other.data(added) fails :stale_ref
+}
+
+test "heaps from different images stay apart when they add the same object" {
+  var heap = two_macros(), one = TinyHeap.load(heap.image(), 100)
+  heap.set_root(none)
+  var other = TinyHeap.load(heap.image(), 100)
+  expect one.add("same") != other.add("same")
+}
+
 // This is as far as the check goes. See the open question in NOTES.md.
 test "two loads of an image share its objects' references, and more if they first add the same" {
   image = two_macros().image()
