@@ -2,11 +2,11 @@
 
 ## Open questions about the spec
 - **How much memory is rule 6 worth?** It can still be broken across two branches of one heap: two
-  copies, or two loads of one image. They're equal values, so they accept each other's references to
-  the objects that they began with. They refuse those to objects that were added since, unless the
-  first one added since the heap was made, loaded or packed is the same in both. Then a reference
-  from one can find the wrong object in the other. Closing that takes a hash for each object, which
-  could be larger than the heap, so it's left open.
+  new heaps, two copies, or two loads of one image. They're equal values, so they accept each
+  other's references to the objects that they began with. They refuse those to objects that were
+  added since, unless the first one added since the heap was made, loaded or packed is the same in
+  both. Then a reference from one can find the wrong object in the other. Closing that takes a hash
+  for each object, which could be larger than the heap, so it's left open.
 - **Where does a relay cell go?** A packed heap has no gaps, so there's seldom room for a cell
   within a short link's reach. Cells are kept at the top of the heap instead, and are found by the
   address of their link. An edit then only fails when the heap is full.

@@ -37,7 +37,9 @@ demo/main.stet is a longer program, which also shows a relay cell and a restore.
 | `packed.moved(object)` | Turns a `Ref` from before the collection into a new one, or `none` if its object was garbage. |
 | `image()`, `TinyHeap.load(image, capacity)` | Turn a heap into bytes to save, and back. `load` refuses an unsound image, but there's no checksum. |
 
-An edit that has no room fails with `:full`, and nothing is collected unless you ask. A `Ref` from before a collection fails with `:stale_ref`. Use one only with the heap that it came from. Other heaps refuse it too, by a 64-bit hash, except for a copy or another load of the same image. There it finds the same object, if both began with that. A `Ref` to an object that was added later is refused only if the first objects that the two added (since they were made, loaded or packed) differ, and otherwise **may find some other object**.
+An edit that has no room fails with `:full`, and nothing is collected unless you ask.
+
+Use a `Ref` only with the heap that it came from. One from before a collection fails with `:stale_ref` in the packed heap. Other heaps refuse it too, by a 64-bit hash, unless the two began alike: two new heaps, two copies, or two loads of one image. Those share the references to the objects that they began with. They refuse each other's references to later objects, unless the first object that each added (since it was made, loaded or packed) is the same. In that case a `Ref` from one **may find the wrong object** in the other, so drop your references when you go back to a copy or an image.
 
 ## How it's stored
 An object is a header, its data and its links. The header is one byte for up to 7 links and 31 bytes of data (but not both at once), and otherwise five.
@@ -65,23 +67,36 @@ These are the best times of one collection on one x86-64 core, from bench/main.s
 
 The last row shows that the worst case is quadratic in the number of links.
 
-Beyond its capacity, a heap keeps one bit for each byte, to mark where objects start. A collection isn't done in place. It allocates the new heap, and working tables of two bytes for each byte of the old one, about 40 for each reachable object and 16 for each link.
+Beyond its capacity, a heap keeps one bit for each byte, to mark where objects start. A collection isn't done in place. It allocates the new heap, an image of the old one to hash, and working tables of two bytes for each byte of the old one, about 40 for each reachable object and 16 for each link.
 
 ## What's proved
-- A link or a header reads back as it was written, and writing it changes no other byte.
-- An edit that's refused leaves the heap as it was. No edit changes the capacity, and editing or reading objects never allocates.
-- A packed heap has no relay cells and the same capacity, and `bytes_saved` is the fall in `used()`.
-- A packed heap refuses every reference that the heap before it accepted.
-- When widening ends, each link has the fewest bytes that reach its planned distance. Working out the distances that it starts from is only tested.
-- No image can make `load` panic.
+These hold for every heap that the package can make, at any capacity. The claims are in shortlinks.stet.
 
-These are checked as the program runs: objects and relay cells stay within the capacity, each link that's written fits its width, and each packed object lands at the address that its links were given.
+**Collecting**
+- Just the objects that the root reaches are kept, each once and with the same data. The root and every link reach the same object as before, and `moved` finds it.
+- No layout in any of the four orders is smaller than the packed heap, whatever widths it gives its links, and none in an earlier order is as small. A collection fails only if no such layout fits. Each order lists every reachable object once, but that it's the order that its name says is only tested.
+- A packed heap has no relay cells and the same capacity, and `bytes_saved` is the fall in `used()`.
+- A packed heap refuses every reference that the heap before it accepted, and so do the heaps that come from it by edits and collections. `moved` refuses an object that was added after the collection.
+
+**Editing**
+- `add`, `set_data`, `set_link` and `set_root` make the change that's asked for, with or without a relay cell, and every other object, link and reference stays as it was. No edit changes the capacity.
+- An edit that's refused leaves the heap as it was. A valid one is refused only by `set_link` with less than four bytes free, or by `add` if the object wouldn't fit with the widest header and links.
+- No two objects overlap, and the root and every link are empty or lead to an object. Reading and editing refuse a reference to a place where no object starts.
+- Editing or reading objects never allocates.
+
+**Loading**
+- Whatever `load` accepts is a heap that all of this holds for, and it saves as the same bytes.
+- A link or a header reads back as it was written, and writing it changes no other byte.
+
+No input can make `load`, `moved`, an edit or a read of an object panic. A collection always ends, and can only panic if it's the 2^63rd in a row.
+
+The proofs assume that memory doesn't run out, and that Stet's standard library does what it claims.
 
 ## What's only tested
-- After packing, every link reaches the same object with the same data, and just the reachable objects are kept.
-- The smallest layout wins, ties go to the earliest order, and a collection fails only if none fits.
-- An edit changes only what it's asked to, with or without a relay cell.
-- An image loads back as it was saved, and an unsound one is refused.
-- A reference from another heap is refused, as far as is said above.
+- The sequence of objects in each order, and that collecting twice gives the same bytes as collecting once.
+- `load` accepts every image that a heap saves, and gives back the same objects. Which problem it reports in a bad one.
+- The exact bytes of the formats.
+- Just when a nearly full heap refuses an edit, how `used()` and `relay_count()` change with each edit, and the size that `NoRoom` reports.
+- A reference from some other heap is refused, as far as is said above. That includes one from before a save and a load.
 
-Random edits are compared with a plain list of objects, and packed heaps with a plain collector's, byte for byte. test/largest.stet packs five shapes of heap at the largest capacity.
+Random edits are compared with a plain list of objects, and packed heaps with a plain collector's, byte for byte, at capacities from 60 to 65,535 bytes. test/largest.stet packs five shapes of heap at the largest capacity.
