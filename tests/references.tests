@@ -1,4 +1,5 @@
 // Heaps that branch from the same image or the same heap have objects at the same addresses.
+import crc
 import shortlinks { TinyHeap }
 
 fn two_macros() -> TinyHeap {
@@ -80,6 +81,31 @@ test "heaps from different images stay apart when they add the same object" {
   heap.set_root(none)
   var other = TinyHeap.load(heap.image(), 100)
   expect one.add("same") != other.add("same")
+}
+
+// An image has no checksum, so a caller may well keep one in each object.
+fn checksummed_macro(text: Str) -> TinyHeap {
+  var heap = TinyHeap.new(100)
+  heap.set_root(heap.add(concat([text, crc.crc64(0, text).le_bytes()])))
+  heap
+}
+
+test "heaps stay apart when their data ends in its own checksum" {
+  var one = checksummed_macro("AAAA"), other = checksummed_macro("BBBB")
+  match each("new", "loaded", "packed") {
+    "loaded" => {
+      one = TinyHeap.load(one.image(), 100)
+      other = TinyHeap.load(other.image(), 100)
+    }
+    "packed" => {
+      one = one.collect().heap
+      other = other.collect().heap
+    }
+    else => {}
+  }
+
+  root = one.root() else panic("it has a root")
+  expect other.data(root) fails :stale_ref
 }
 
 // This is as far as the check goes. See the open question in NOTES.md.
