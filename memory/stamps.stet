@@ -4,7 +4,9 @@
 // can be edited and collected again. So a reference also has a 64-bit hash of where its heap came
 // from. If its object was added since, that takes in the first object that was added too. A hash
 // for each object would tell any two branches apart, but could be larger than the heap.
-import crc
+//
+// A CRC won't do as the hash, since it's blind to data that ends in its own CRC.
+import xxh
 
 pub data Stamp { generation: Int, hash: u64 }
 
@@ -22,13 +24,13 @@ pub Stamps is Equal
 
 // Returns the stamps of a heap that starts from this image.
 pub fn Stamps.new(image: [u8], objects_size: Size) -> Stamps {
-  hash = crc.crc64(0, image)
+  hash = xxh.xxh64(image)
   Stamps { generation: 0, inherited_size: objects_size, inherited_hash: hash, added_hash: hash }
 }
 
 // Returns the stamps of the heap that's packed from this one, given this one's image.
 pub fn Stamps.next(self, image: [u8], packed_size: Size) -> Stamps {
-  hash = crc.crc64(@added_hash, image)
+  hash = xxh.xxh64(image, seed: @added_hash)
   Stamps {
     generation: @generation + 1,
     inherited_size: packed_size,
@@ -46,5 +48,5 @@ pub fn Stamps.note_added(edit self, address: Size, object: [u8]) {
   // The references to earlier objects stay valid.
   claim every earlier in 0..address { @at(earlier) == (old self).at(earlier) }
 
-  if address == @inherited_size { @added_hash = crc.crc64(@inherited_hash, object) }
+  if address == @inherited_size { @added_hash = xxh.xxh64(object, seed: @inherited_hash) }
 }
