@@ -54,6 +54,19 @@ test "an object that was added after a collection isn't mistaken for its garbage
   expect packed.moved(each(late, later)) fails :stale_ref
 }
 
+test "a copy's reference that the heap refuses isn't mistaken for its garbage" {
+  var heap = TinyHeap.new(100)
+  heap.set_root(heap.add("base"))
+  var other = copy heap
+  _ = heap.add("a long macro")
+  _ = other.add("a")
+  foreign = other.add("b")
+  other.set_root(foreign)
+
+  expect heap.data(foreign) fails :stale_ref
+  expect heap.collect().moved(foreign) fails :stale_ref
+}
+
 test "every link reaches the same object, through rounds of edits and collections" (seed: u32) {
   var rng = random.new(seed), session = Session.new(each(60, 500, 4096))
   for _ in 0..3 {
