@@ -252,7 +252,7 @@ pub fn TinyHeap.collect(self) -> Packed fails NoRoom {
   claim if succeeds { result.heap.root() == result.new_ref(@root()) }
   claim if succeeds {
     every object: Ref {
-      if @has(object) { result.knows(object) and result.has_moved(self, object) }
+      if @has(object) { result.has_moved(self, object) }
     }
   }
 
@@ -273,11 +273,10 @@ pub fn TinyHeap.collect(self) -> Packed fails NoRoom {
     }
   }
 
-  // An object that's added to this heap later isn't mistaken for garbage.
+  // `moved` accepts just the references that this heap does. So no other object, such as one that's
+  // added later, is mistaken for garbage.
   claim if succeeds {
-    every later: Ref {
-      if later.address >= @block.objects_end { not result.knows(later) }
-    }
+    every object: Ref { result.knows(object) == @has(object) }
   }
 
   // No layout in any of the orders is smaller, whatever widths it gives its links, and none in an
