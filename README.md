@@ -67,7 +67,7 @@ These are the best times of one collection on one x86-64 core, from bench/main.s
 
 The last row shows that the worst case is quadratic in the number of links.
 
-Beyond its capacity, a heap keeps one bit for each byte, to mark where objects start. A collection isn't done in place. It allocates the new heap, an image of the old one to hash, and working tables of two bytes for each byte of the old one, about 40 for each reachable object and 16 for each link.
+Beyond its capacity, a heap keeps one bit for each byte, to mark where objects start. A collection isn't done in place. It allocates the new heap, an image of the old one to hash, and working tables of two bytes and a bit for each byte of the old one, about 40 for each reachable object and 16 for each link.
 
 ## What's proved
 These hold for every heap that the package can make, at any capacity. The claims are in shortlinks.stet.
@@ -76,7 +76,7 @@ These hold for every heap that the package can make, at any capacity. The claims
 - Just the objects that the root reaches are kept, each once and with the same data. The root and every link reach the same object as before, and `moved` finds it.
 - No layout in any of the four orders is smaller than the packed heap, whatever widths it gives its links, and none in an earlier order is as small. A collection fails only if no such layout fits. Each order lists every reachable object once, but that it's the order that its name says is only tested.
 - A packed heap has no relay cells and the same capacity, and `bytes_saved` is the fall in `used()`.
-- A packed heap refuses every reference that the heap before it accepted, and so do the heaps that come from it by edits and collections. `moved` refuses an object that was added after the collection.
+- A packed heap refuses every reference that the heap before it accepted, and so do the heaps that come from it by edits and collections. `moved` accepts just the references that the heap accepted when it was collected.
 
 **Editing**
 - `add`, `set_data`, `set_link` and `set_root` make the change that's asked for, with or without a relay cell, and every other object, link and reference stays as it was. No edit changes the capacity.

@@ -9,7 +9,7 @@ import ./collector/graph { Graph, no_object }
 import ./collector/layout { Layout, Lineup }
 import ./collector/order { arrange }
 import ./collector/pack { Moves }
-import ./memory/block { Address, Block }
+import ./memory/block { Address, Block, is_marked }
 import ./memory/stamps { Stamp, Stamps }
 
 // A heap's size in bytes, which is at most 65,535 because that's how far a link can reach.
@@ -68,11 +68,15 @@ pub type Packed {
   // The order that gave the smallest layout. In a tie, it's the first in Order.all.
   pub readonly order: Order,
 
+  old_starts: List<u64>,
   old_stamps: Stamps,
   new_stamps: Stamps,
   moves: Moves,
 }
   claim @moves.is_in_range()
+  claim every object: Address {
+    if is_marked(@old_starts, object) { object < @moves.ids.size }
+  }
 
 pub fn TinyHeap.new(capacity: Capacity) -> TinyHeap {
   claim result.capacity() == capacity and result.used() == 0 and result.root() is none
@@ -313,6 +317,7 @@ pub fn TinyHeap.collect(self) -> Packed fails NoRoom {
     bytes_saved: @used() - heap.used(),
     heap,
     order: layout.order,
+    old_starts: @block.starts,
     old_stamps: @stamps,
     new_stamps,
     moves: Moves { ids: graph.ids, addresses: layout.addresses },
@@ -339,8 +344,8 @@ pub fn Packed.moved(self, object: Ref) -> Ref? fails Refusal {
   claim if @knows(object) { succeeds and result == @new_ref(object) } else { fails :stale_ref }
   claim never panics
 
-  if object.stamp != @old_stamps.at(object.address) { fail :stale_ref }
-  id = @moves.ids.get(object.address) else fail :stale_ref
+  if not @knows(object) { fail :stale_ref }
+  id = @moves.ids[object.address]
   if id == no_object { return none }
   address = Address(@moves.addresses[id])
   Ref { address, stamp: @new_stamps.at(address) }
@@ -355,6 +360,11 @@ fn TinyHeap.address_of(self, object: Ref) -> Address fails Refusal {
 
 fn TinyHeap.address_of_any(self, object: Ref?) -> Address? fails Refusal { @address_of(try object) }
 
-fn TinyHeap.has(self, object: Ref) -> Bool {
-  object.stamp == @stamps.at(object.address) and @block.has_object(object.address)
+fn TinyHeap.has(self, object: Ref) -> Bool { object.is_in(@block.starts, @stamps) }
+
+fn Packed.knows(self, object: Ref) -> Bool { object.is_in(@old_starts, @old_stamps) }
+
+// Whether the heap that has these stamps, and whose objects start here, accepts the reference.
+fn Ref.is_in(self, starts: [u64], stamps: Stamps) -> Bool {
+  @stamp == stamps.at(@address) and is_marked(starts, @address)
 }

@@ -23,7 +23,7 @@ pub type Block {
   pub readonly bytes: List<u8>,
 
   // One bit for each address, which is set if an object starts there.
-  starts: List<u64>,
+  pub readonly starts: List<u64>,
 
   pub readonly objects_end: Capacity,
   pub readonly cells_start: Capacity,
@@ -336,7 +336,7 @@ fn Block.remove_cell(edit self, at: Address) {
   prove every i in n..@cells().size { @cells()[i] == before[i + 1] }
 }
 
-fn is_marked(bits: [u64], address: Int) -> Bool {
+pub fn is_marked(bits: [u64], address: Int) -> Bool {
   0 <= address < bits.size * 64 and (bits[address / 64] >> (address % 64)) & 1 == 1
 }
 
