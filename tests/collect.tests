@@ -40,7 +40,7 @@ test "an old reference is refused, even if an object has its address" {
   expect heap.set_data(junk, each(0, -1), "x") fails :stale_ref
   expect heap.link_count(junk) fails :stale_ref
   expect heap.link(junk, 0) fails :stale_ref
-  expect heap.set_link(junk, 0, root) fails :stale_ref
+  expect heap.set_link(junk, each(0, -1), root) fails :stale_ref
   expect heap.set_root(junk) fails :stale_ref
   expect heap.add([], [junk]) fails :stale_ref
 }
