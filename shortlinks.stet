@@ -175,7 +175,7 @@ pub fn TinyHeap.set_data(edit self, object: Ref, offset: Int, data: [u8]) fails 
   spec old_data = before.data_of(object)
 
   claim succeeds == (before.has(object) and 0 <= offset <= old_data.size - data.size)
-  claim if not before.has(object) { fails :stale_ref }
+  claim if before.has(object) { succeeds or fails :outside_data } else { fails :stale_ref }
   claim if fails { identical(self, before) }
   claim if succeeds {
     @data_of(object) == old_data[..offset] + data + old_data[offset + data.size..]
@@ -206,7 +206,7 @@ pub fn TinyHeap.link_count(self, object: Ref) -> Size fails Refusal {
 // Returns the target of one of an object's links, or none if that link is empty.
 pub fn TinyHeap.link(self, object: Ref, slot: Int) -> Ref? fails Refusal {
   claim succeeds == (@has(object) and 0 <= slot < @links_of(object).size)
-  claim if not @has(object) { fails :stale_ref }
+  claim if @has(object) { succeeds or fails :no_such_link } else { fails :stale_ref }
   claim if succeeds { result == @links_of(object)[slot] and @is_target(result) }
   claim never allocates
   claim never panics
@@ -223,7 +223,14 @@ pub fn TinyHeap.set_link(edit self, object: Ref, slot: Int, target: Ref?) fails 
   spec is_valid = before.has(object) and 0 <= slot < old_links.size and before.is_target(target)
 
   // A valid edit is only refused if there's no room for a relay cell.
-  claim if is_valid { succeeds or (fails :full and @used() + 4 > @capacity()) } else { fails }
+  claim if is_valid {
+    succeeds or (fails :full and @used() + 4 > @capacity())
+  } else if before.has(object) and not 0 <= slot < old_links.size {
+    fails :no_such_link
+  } else {
+    fails :stale_ref
+  }
+
   claim if fails { identical(self, before) }
   claim if succeeds { @links_of(object) == old_links.with_item_at(slot, target) }
 
