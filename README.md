@@ -80,7 +80,7 @@ These hold for every heap that the package can make, at any capacity. The claims
 
 **Editing**
 - `add`, `set_data`, `set_link` and `set_root` make the change that's asked for, with or without a relay cell, and every other object, link and reference stays as it was. No edit changes the capacity.
-- An edit that's refused leaves the heap as it was. A valid one is refused only by `set_link` with less than four bytes free, or by `add` if the object wouldn't fit with the widest header and links.
+- An edit that's refused says why, and leaves the heap as it was. A valid one is refused only by `set_link` with less than four bytes free, or by `add` if the object wouldn't fit with the widest header and links.
 - No two objects overlap, and the root and every link are empty or lead to an object. Reading and editing refuse a reference to a place where no object starts.
 - Editing or reading objects never allocates.
 

@@ -240,7 +240,8 @@ pub fn TinyHeap.set_link(edit self, object: Ref, slot: Int, target: Ref?) fails 
   claim never allocates
   claim never panics
 
-  if not 0 <= slot < @link_count(object) { fail :no_such_link }
+  count = @link_count(object)
+  if not 0 <= slot < count { fail :no_such_link }
   if not @block.set_link(object.address, slot, @address_of_any(target)) { fail :full }
 }
 
