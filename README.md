@@ -80,7 +80,7 @@ These hold for every heap that the package can make, at any capacity. The claims
 
 **Editing**
 - `add`, `set_data`, `set_link` and `set_root` make the change that's asked for, with or without a relay cell, and every other object, link and reference stays as it was. No edit changes the capacity.
-- An edit that's refused says why, and leaves the heap as it was. A valid one is refused only by `set_link` with less than four bytes free, or by `add` if the object wouldn't fit with the widest header and links.
+- An edit that's refused says why, and leaves the heap as it was. `set_link` refuses a valid one only if it needs a new relay cell and there's no room, so even in a full heap a link can be emptied. `add` refuses one only if the object wouldn't fit with the widest header and links.
 - No two objects overlap, and the root and every link are empty or lead to an object. Reading and editing refuse a reference to a place where no object starts.
 - Editing or reading objects never allocates.
 
@@ -96,7 +96,7 @@ The proofs assume that memory doesn't run out, and that Stet's standard library 
 - The sequence of objects in each order, and that collecting twice gives the same bytes as collecting once.
 - `load` accepts every image that a heap saves, and gives back the same objects. Which problem it reports in a bad one.
 - The exact bytes of the formats.
-- Just when a nearly full heap refuses an edit, how `used()` and `relay_count()` change with each edit, and the size that `NoRoom` reports.
+- Just when a nearly full heap refuses to add an object, how `used()` and `relay_count()` change with each edit, and the size that `NoRoom` reports.
 - A reference from some other heap is refused, as far as is said above. That includes one from before a save and a load.
 
 Random edits are compared with a plain list of objects, and packed heaps with a plain collector's, byte for byte, at capacities from 60 to 65,535 bytes. test/largest.stet packs five shapes of heap at the largest capacity.

@@ -221,15 +221,19 @@ pub fn TinyHeap.set_link(edit self, object: Ref, slot: Int, target: Ref?) fails 
   spec before = old self
   spec old_links = before.links_of(object)
   spec is_valid = before.has(object) and 0 <= slot < old_links.size and before.is_target(target)
+  spec has_no_room = before.used() + 4 > before.capacity()
 
-  // A valid edit is only refused if there's no room for a relay cell.
+  // A valid edit is only refused if it needs a new relay cell, and there's no room for one.
   claim if is_valid {
-    succeeds or (fails :full and @used() + 4 > @capacity())
+    if before.needs_new_cell(object, slot, target) and has_no_room { fails :full } else { succeeds }
   } else if before.has(object) and not 0 <= slot < old_links.size {
     fails :no_such_link
   } else {
     fails :stale_ref
   }
+
+  // However full the heap is, a link can be cut, so that a collection can make room.
+  claim if is_valid and target is none { succeeds }
 
   claim if fails { identical(self, before) }
   claim if succeeds { @links_of(object) == old_links.with_item_at(slot, target) }

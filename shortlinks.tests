@@ -14,7 +14,9 @@ test "an object reads back as it was added" {
   expect heap.data(greeting) == "hello".bytes and heap.link_count(greeting) == 0
   expect heap.data(layer) == "base".bytes and heap.link_count(layer) == 2
   expect heap.link(layer, 0) is none and heap.link(layer, 1) == greeting
-  expect heap.link(layer, each(-1, 2)) fails :no_such_link
+  slot = each(-1, 2)
+  expect heap.link(layer, slot) fails :no_such_link
+  expect heap.set_link(layer, slot, greeting) fails :no_such_link
 }
 
 test "a new link is as narrow as its distance allows" {
@@ -104,6 +106,20 @@ test "a full heap refuses a new relay cell, but reuses one and takes one back" {
   expect heap.link(source, 0) == source and heap.relay_count() == 0
   heap.set_link(source, 0, none)
   expect heap == unedited
+}
+
+test "a full heap sets a link that reaches its target, whatever its width" {
+  gap = each(10, 200, 3000)
+  var roomy = TinyHeap.new(4096)
+  far = roomy.add(zeros(gap))
+  roomy.set_root(roomy.add([], [far]))
+
+  var heap = TinyHeap.load(roomy.image(), roomy.used())
+  source = heap.root() else panic("the root was saved")
+  for target in [source, none, heap.link(source, 0)] {
+    heap.set_link(source, 0, target)
+    expect heap.link(source, 0) == target and heap.relay_count() == 0
+  }
 }
 
 test "an edited heap loads back with the same memory" (seed: u32) {

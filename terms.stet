@@ -11,6 +11,10 @@ spec fn TinyHeap.links_of(self, object: Ref) -> [Ref?] {
   @block.links_of(object.address).map(target => target.map(address => @ref_to(address)))
 }
 
+spec fn TinyHeap.needs_new_cell(self, object: Ref, slot: Int, target: Ref?) -> Bool {
+  @block.needs_new_cell(block.link_address(@block.bytes, object.address, slot), target?.address)
+}
+
 // Whether both heaps refuse the reference, or both find the same data and links by it.
 spec fn TinyHeap.keeps(self, before: TinyHeap, object: Ref) -> Bool {
   @has(object) == before.has(object)

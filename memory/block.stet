@@ -218,7 +218,13 @@ pub fn Block.set_link(edit self, object: Address, slot: Size, target: Address?) 
   proved require @is_sound() and @has_object(object) and @is_target(target)
   proved require slot < @links_of(object).size
   claim @is_sound()
-  claim result or (identical(self, before) and @free() < cell_size)
+  claim result or identical(self, before)
+  claim if before.needs_new_cell(link_address(before.bytes, object, slot), target) {
+    result == (before.free() >= cell_size)
+  } else {
+    result
+  }
+
   claim if result {
     @links_of(object) == before.links_of(object).with_item_at(slot, target)
   }
@@ -235,8 +241,9 @@ pub fn Block.set_link(edit self, object: Address, slot: Size, target: Address?) 
 
 fn Block.set_target(edit self, at: Address, target: Address?) -> Bool {
   proved require @has_sorted_cells() and at + width_at(@bytes, at) <= @objects_end
-  proved require @leads_to(at) != nowhere and target != nowhere
-  claim result or (identical(self, old self) and @free() < cell_size)
+  proved require @leads_to(at) != nowhere and target != nowhere and target != at
+  claim result or identical(self, old self)
+  claim result == (not (old self).needs_new_cell(at, target) or (old self).free() >= cell_size)
   claim if result { @leads_to(at) == target and @changes_one_link(old self, at) }
 
   width = link.width_of(@bytes[at])

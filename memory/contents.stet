@@ -87,6 +87,13 @@ spec fn Block.leads_to(self, at: Int) -> Address? {
   }
 }
 
+// Whether the link at this address is too narrow to reach the target, and has no relay cell yet.
+pub spec fn Block.needs_new_cell(self, at: Int, target: Address?) -> Bool {
+  target is some(object)
+    and link.fewest_bytes(object - at) > width_at(@bytes, at)
+    and link_at(@bytes, at) is not :relayed
+}
+
 spec fn header_at(bytes: [u8], object: Address) -> Header {
   if data_address(bytes, object) > bytes.size { return Header { link_count: 0, data_size: 0 } }
   header.load(bytes, object)
