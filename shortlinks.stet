@@ -372,7 +372,12 @@ fn TinyHeap.address_of(self, object: Ref) -> Address fails Refusal {
 
 fn TinyHeap.address_of_any(self, object: Ref?) -> Address? fails Refusal { @address_of(try object) }
 
-fn TinyHeap.has(self, object: Ref) -> Bool { object.is_in(@block.starts, @stamps) }
+fn TinyHeap.has(self, object: Ref) -> Bool {
+  // Generations only rise, so no later collection can bring an old reference back.
+  claim if result { object.stamp.generation == @stamps.generation }
+
+  object.is_in(@block.starts, @stamps)
+}
 
 fn Packed.knows(self, object: Ref) -> Bool { object.is_in(@old_starts, @old_stamps) }
 
