@@ -61,11 +61,11 @@ These are the best times of one collection on one x86-64 core, from bench/main.s
 
 | Shape | 4 KB heap | 64 KB heap |
 |-|-:|-:|
-| Layers of keys and macros | 31 µs | 0.6 ms |
-| Objects linked at random | 70 µs | 1.1 ms |
-| Built so that each pass widens just one link | 320 µs | 87 ms |
+| Layers of keys and macros | 40 µs | 0.8 ms |
+| Objects linked at random | 80 µs | 1.3 ms |
+| Built so that each pass widens just one link | 2.4 ms | 840 ms |
 
-The last row shows that the worst case is quadratic in the number of links.
+The worst case is quadratic in the number of links. The last row is the slowest shape that we've built, and isn't a limit.
 
 Beyond its capacity, a heap keeps one bit for each byte, to mark where objects start. A collection isn't done in place. It allocates the new heap, an image of the old one to hash, and working tables of two bytes and a bit for each byte of the old one, about 40 for each reachable object and 16 for each link.
 
@@ -99,4 +99,4 @@ The proofs assume that memory doesn't run out, and that Stet's standard library 
 - Just when a nearly full heap refuses to add an object, how `used()` and `relay_count()` change with each edit, and the size that `NoRoom` reports.
 - A reference from some other heap is refused, as far as is said above. That includes one from before a save and a load.
 
-Random edits are compared with a plain list of objects, and packed heaps with a plain collector's, byte for byte, at capacities from 60 to 65,535 bytes. test/largest.stet packs five shapes of heap at the largest capacity.
+Random edits are compared with a plain list of objects, and packed heaps with a plain collector's, byte for byte, at capacities from 60 to 65,535 bytes. test/largest.stet packs six shapes of heap at the largest capacity.

@@ -2,7 +2,7 @@
 import random
 import shortlinks { Capacity, Ref, TinyHeap }
 
-pub type Shape = keymap | mesh | list | fan | cascade
+pub type Shape = keymap | mesh | list | fan | cascade | chains
 
 pub fn build(shape: Shape, capacity: Capacity) -> TinyHeap {
   var heap = TinyHeap.new(capacity), rng = random.new(1)
@@ -12,6 +12,7 @@ pub fn build(shape: Shape, capacity: Capacity) -> TinyHeap {
     :list => list(edit heap)
     :fan => fan(edit heap)
     :cascade => cascade(edit heap)
+    :chains => chains(edit heap)
   }
 
   heap.set_root(root)
@@ -71,4 +72,18 @@ fn cascade(edit heap: TinyHeap) -> Ref {
   }
 
   objects[objects.size - 1]
+}
+
+// A slower cascade, with the smallest objects and so many more passes. Each links back 39 objects.
+// Those take 118 bytes once all are widened, counting a byte of data, and that's just out of reach.
+fn chains(edit heap: TinyHeap) -> Ref {
+  stride = 39
+  far = heap.add(List.filled(200, u8(0)))
+  var objects = List<Ref>()
+  while free(heap) >= 9 + 3 * stride {
+    data = if objects.size % stride == 0 { "x" } else { "" }
+    objects.push(heap.add(data, [objects.get(objects.size - stride) else far]))
+  }
+
+  heap.add([], objects.last_items(stride).map(object => some(object)))
 }
