@@ -1,19 +1,27 @@
 # Notes
 
 ## Open questions about the spec
-- **How much memory is rule 6 worth?** It can still be broken across two branches of one heap: two
-  new heaps, two copies, or two loads of one image. They're equal values, so they accept each
-  other's references to the objects that they began with. They refuse those to objects that were
-  added since, unless the first one added since the heap was made, loaded or packed is the same in
-  both. Then a reference from one can find the wrong object in the other. Closing that takes a hash
-  for each object, which could be larger than the heap, so it's left open.
+- **What is it worth to keep rule 6 after an undo or a restore?** Today it can be broken across two
+  branches of one heap: two new heaps, two copies, or two loads of one image. Copy a heap that has
+  had an object added, add "XXXX", collect, go back to the copy and add "YYYY". The reference to
+  "XXXX" now reads and overwrites "YYYY". Branches are only told apart by the first object that's
+  added after the heap was made, loaded or packed. README.md tells callers to drop their references.
+  The alternatives each cost something that callers have now:
+  - A hash for each added object would catch that example. It takes eight bytes an object, and `add`
+    would allocate. It wouldn't catch branches that add the same blank object and then fill it in.
+  - A random mark on each heap, renewed by `load`, `collect` and an explicit copy, would catch them
+    all. The package would need random numbers, and a heap would no longer be a plain value.
+- **Should an image have a checksum?** It has none, so a damaged save can load with other macros and
+  no warning. In a 4 KB keymap, two of every three single flipped bits do. A checksum would add a
+  few bytes, and change the format. Until then, a caller has to keep its own.
 - **Where does a relay cell go?** A packed heap has no gaps, so there's seldom room for a cell
   within a short link's reach. Cells are kept at the top of the heap instead, and are found by the
   address of their link. An edit then only fails when the heap is full.
 - **What does a layout have to fit?** It's taken to be the heap's own capacity.
 - **What if the smallest layout fits, but is larger than the heap was?** Widening a link that had a
   relay cell can push many others out of reach. The layout is still returned, since it has no relay
-  cells, and the bytes saved are negative.
+  cells, and the bytes saved are negative. If it doesn't fit, the relay cells stay until the caller
+  cuts a link or loads the heap into a larger one.
 
 ## Rules that must always hold
 1. After packing, every link reaches the same object as before, and that object holds the same data.

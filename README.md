@@ -35,11 +35,13 @@ demo/main.stet is a longer program, which also shows a relay cell and a restore.
 | `used()`, `capacity()`, `relay_count()` | Say how full the heap is. |
 | `collect()` | Returns the packed `heap`, the `bytes_saved` and the `order` that won. It fails with `NoRoom` if no layout fits the capacity, and never changes the original. |
 | `packed.moved(object)` | Turns a `Ref` from before the collection into a new one, or `none` if its object was garbage. |
-| `image()`, `TinyHeap.load(image, capacity)` | Turn a heap into bytes to save, and back. `load` refuses an unsound image, but there's no checksum. |
+| `image()`, `TinyHeap.load(image, capacity)` | Turn a heap into bytes to save, and back. `load` refuses an unsound image, but there's no checksum, so most damage goes unnoticed unless you keep your own. |
 
 An edit that has no room fails with `:full`, and nothing is collected unless you ask.
 
-Use a `Ref` only with the heap that it came from. One from before a collection fails with `:stale_ref` in the packed heap. Other heaps refuse it too, by a 64-bit hash, unless the two began alike: two new heaps, two copies, or two loads of one image. Those share the references to the objects that they began with. They refuse each other's references to later objects, unless the first object that each added (since it was made, loaded or packed) is the same. In that case a `Ref` from one **may find the wrong object** in the other, so drop your references when you go back to a copy or an image.
+Use a `Ref` only with the heap that it came from, and **drop your references when you go back to a copy or load an image**. One from before a collection fails with `:stale_ref` in the packed heap, and an unrelated heap refuses it too, by a 64-bit hash. But two new heaps, two copies, or two loads of one image can accept each other's references, and **may find the wrong object** by them:
+- They share the references to the objects that they began with.
+- They share those to later objects too, if the first object that each added (since it was made, loaded or packed) was the same when it was added. That's always so for a copy that's made after an `add`.
 
 ## How it's stored
 An object is a header, its data and its links. The header is one byte for up to 7 links and 31 bytes of data (but not both at once), and otherwise five.
@@ -93,7 +95,7 @@ No input can make `load`, `moved`, an edit or a read of an object panic. A colle
 The proofs assume that memory doesn't run out, and that Stet's standard library does what it claims.
 
 ## What's only tested
-- The sequence of objects in each order, and that collecting twice gives the same bytes as collecting once.
+- The sequence of objects in each order, that collecting twice gives the same bytes as collecting once, and that a heap with no relay cells never grows.
 - `load` accepts every image that a heap saves, and gives back the same objects. Which problem it reports in a bad one.
 - The exact bytes of the formats.
 - Just when a nearly full heap refuses to add an object, how `used()` and `relay_count()` change with each edit, and the size that `NoRoom` reports.

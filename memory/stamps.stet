@@ -2,8 +2,8 @@
 //
 // Counting collections isn't enough, since heaps branch: an image can be loaded twice, and a heap
 // can be edited and collected again. So a reference also has a 64-bit hash of where its heap came
-// from. If its object was added since, that takes in the first object that was added too. A hash
-// for each object would tell any two branches apart, but could be larger than the heap.
+// from. If its object was added since, that takes in the first object that was added too. Branches
+// that only differ after that aren't told apart, which is an open question in NOTES.md.
 //
 // A CRC won't do as the hash, since it's blind to data that ends in its own CRC.
 import xxh

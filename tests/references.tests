@@ -108,11 +108,21 @@ test "heaps stay apart when their data ends in its own checksum" {
   expect other.data(root) fails :stale_ref
 }
 
-// This is as far as the check goes. See the open question in NOTES.md.
+// The last two tests show where the check stops. See the open question in NOTES.md.
 test "two loads of an image share its objects' references, and more if they first add the same" {
   image = two_macros().image()
   var one = TinyHeap.load(image, 100), other = TinyHeap.load(image, 100)
   expect one.root() == other.root()
   expect one.add("same") == other.add("same")
   expect one.add("XXXX") == other.add("YYYY")
+}
+
+test "a copy that's made after an add can't tell its later objects from the original's" {
+  var heap = two_macros()
+  var backup = copy heap
+  kept = heap.add("XXXX")
+  expect heap.collect().heap.data(kept) fails :stale_ref
+
+  _ = backup.add("YYYY")
+  expect backup.data(kept) == "YYYY".bytes
 }
