@@ -356,7 +356,7 @@ pub fn Packed.moved(self, object: Ref) -> Ref? fails Refusal {
   claim if @knows(object) { succeeds and result == @new_ref(object) } else { fails :stale_ref }
   claim never panics
 
-  if not @knows(object) { fail :stale_ref }
+  if not object.is_in(@old_starts, @old_stamps) { fail :stale_ref }
   id = @moves.ids[object.address]
   if id == no_object { return none }
   address = Address(@moves.addresses[id])
@@ -378,8 +378,6 @@ fn TinyHeap.has(self, object: Ref) -> Bool {
 
   object.is_in(@block.starts, @stamps)
 }
-
-fn Packed.knows(self, object: Ref) -> Bool { object.is_in(@old_starts, @old_stamps) }
 
 // Whether the heap that has these stamps, and whose objects start here, accepts the reference.
 fn Ref.is_in(self, starts: [u64], stamps: Stamps) -> Bool {

@@ -23,6 +23,10 @@ spec fn TinyHeap.keeps(self, before: TinyHeap, object: Ref) -> Bool {
     }
 }
 
+spec fn Packed.knows(self, object: Ref) -> Bool {
+  object.stamp == @old_stamps.at(object.address) and is_marked(@old_starts, object.address)
+}
+
 spec fn Packed.new_ref(self, object: Ref?) -> Ref? {
   @moves.of(object?.address).map(address => Ref { address, stamp: @new_stamps.at(address) })
 }
