@@ -3,7 +3,7 @@
 // Counting collections isn't enough, since heaps branch: an image can be loaded twice, and a heap
 // can be edited and collected again. So a reference also has a 64-bit hash of where its heap came
 // from. If its object was added since, that takes in the first object that was added too. Branches
-// that only differ after that aren't told apart, which is an open question in NOTES.md.
+// that only differ after that aren't told apart, which is the limit that README.md gives.
 //
 // A CRC won't do as the hash, since it's blind to data that ends in its own CRC.
 import xxh

@@ -108,7 +108,7 @@ test "heaps stay apart when their data ends in its own checksum" {
   expect other.data(root) fails :stale_ref
 }
 
-// The last two tests show where the check stops. See the open question in NOTES.md.
+// The last two tests show where the check stops, which is the limit that README.md gives.
 test "two loads of an image share its objects' references, and more if they first add the same" {
   image = two_macros().image()
   var one = TinyHeap.load(image, 100), other = TinyHeap.load(image, 100)
