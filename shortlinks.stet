@@ -83,7 +83,7 @@ pub fn TinyHeap.new(capacity: Capacity) -> TinyHeap {
   claim every object: Ref { not result.has(object) }
 
   empty = Block.new(capacity)
-  TinyHeap { stamps: Stamps.new(empty.image(), 0), block: empty }
+  TinyHeap { stamps: Stamps.new(empty.image()), block: empty }
 }
 
 // Returns the heap as bytes to save: six of them, and then the ones that are used.
@@ -96,7 +96,7 @@ pub fn TinyHeap.load(image: [u8], capacity: Capacity) -> TinyHeap fails BadImage
   claim if succeeds { result.image() == image and result.capacity() == capacity }
 
   loaded = Block.load(image, capacity)
-  TinyHeap { stamps: Stamps.new(image, loaded.objects_end), block: loaded }
+  TinyHeap { stamps: Stamps.new(image), block: loaded }
 }
 
 pub fn TinyHeap.capacity(self) -> Capacity { @block.bytes.size }
@@ -323,7 +323,7 @@ pub fn TinyHeap.collect(self) -> Packed fails NoRoom {
   if layout.size > @capacity() { fail NoRoom { needed: layout.size, capacity: @capacity() } }
 
   proof layout.is_inside_its_size(graph)
-  new_stamps = @stamps.next(@image(), layout.size)
+  new_stamps = @stamps.next(@image())
   heap = TinyHeap { block: pack.write(@block, graph, layout), stamps: new_stamps }
   packed = Packed {
     bytes_saved: @used() - heap.used(),

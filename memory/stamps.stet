@@ -7,6 +7,7 @@
 //
 // A CRC won't do as the hash, since it's blind to data that ends in its own CRC.
 import xxh
+import ./block { Address }
 
 pub data Stamp { generation: Int, hash: u64 }
 
@@ -14,8 +15,9 @@ pub type Stamps {
   // Each collection adds one.
   pub readonly generation: Int,
 
-  // The objects below this address were there when the heap was loaded or packed.
-  inherited_size: Size,
+  // The objects below this address were there when the heap was loaded or packed. It's only known
+  // once an object is added, since a splice can move the end of the objects either way.
+  first_added: Address?,
   inherited_hash: u64,
   added_hash: u64,
 }
@@ -23,30 +25,29 @@ pub type Stamps {
 pub Stamps is Equal
 
 // Returns the stamps of a heap that starts from this image.
-pub fn Stamps.new(image: [u8], objects_size: Size) -> Stamps {
+pub fn Stamps.new(image: [u8]) -> Stamps {
   hash = xxh.xxh64(image)
-  Stamps { generation: 0, inherited_size: objects_size, inherited_hash: hash, added_hash: hash }
+  Stamps { generation: 0, first_added: none, inherited_hash: hash, added_hash: hash }
 }
 
 // Returns the stamps of the heap that's packed from this one, given this one's image.
-pub fn Stamps.next(self, image: [u8], packed_size: Size) -> Stamps {
+pub fn Stamps.next(self, image: [u8]) -> Stamps {
   hash = xxh.xxh64(image, seed: @added_hash)
-  Stamps {
-    generation: @generation + 1,
-    inherited_size: packed_size,
-    inherited_hash: hash,
-    added_hash: hash,
-  }
+  Stamps { generation: @generation + 1, first_added: none, inherited_hash: hash, added_hash: hash }
 }
 
 pub fn Stamps.at(self, address: Size) -> Stamp {
-  hash = if address < @inherited_size { @inherited_hash } else { @added_hash }
-  Stamp { generation: @generation, hash }
+  is_added = @first_added is some(first) and address >= first
+  Stamp { generation: @generation, hash: if is_added { @added_hash } else { @inherited_hash } }
 }
 
-pub fn Stamps.note_added(edit self, address: Size, object: [u8]) {
+pub fn Stamps.note_added(edit self, address: Address, object: [u8]) {
   // The references to earlier objects stay valid.
   claim every earlier in 0..address { @at(earlier) == (old self).at(earlier) }
 
-  if address == @inherited_size { @added_hash = xxh.xxh64(object, seed: @inherited_hash) }
+  if @first_added is not none { return }
+  @first_added = address
+
+  // Links are distances, so the same bytes at another address can be a different object.
+  @added_hash = xxh.xxh64(object, seed: xxh.xxh64(address.be_bytes(), seed: @inherited_hash))
 }
