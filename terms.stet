@@ -12,7 +12,8 @@ spec fn TinyHeap.links_of(self, object: Ref) -> [Ref?] {
 }
 
 spec fn TinyHeap.needs_new_cell(self, object: Ref, slot: Int, target: Ref?) -> Bool {
-  @block.needs_new_cell(block.link_address(@block.bytes, object.address, slot), target?.address)
+  at = block.link_address(@block.bytes, @block.start_of(object.address), slot)
+  @block.needs_new_cell(at, target?.address)
 }
 
 // Whether both heaps refuse the reference, or both find the same data and links by it.

@@ -79,7 +79,8 @@ pub fn Graph.trace(heap: Block) -> Graph {
     for slot in 0..parts.link_count {
       spec added = graph.targets[before.targets.size..]
 
-      invariant at == link_address(heap.bytes, address, slot) and graph.ids.size == heap.objects_end
+      invariant at == link_address(heap.bytes, parts.start, slot)
+        and graph.ids.size == heap.objects_end
       invariant graph.targets.size == before.targets.size + slot
       invariant before.targets.is_prefix_of(graph.targets) and old_queue.is_prefix_of(queue)
       invariant is_index(graph.ids, queue) and queue.size == found_count(graph.targets)
@@ -88,7 +89,7 @@ pub fn Graph.trace(heap: Block) -> Graph {
       invariant every id in old_queue.size..queue.size { added.has(Id(id)) }
 
       prove heap.is_target(heap.links_of(address)[slot])
-        and at < link_address(heap.bytes, address, slot + 1) <= heap.objects_end
+        and at < link_address(heap.bytes, parts.start, slot + 1) <= heap.objects_end
       target = heap.target(at).map(found => visit(found, edit graph.ids, edit queue))
       graph.targets.push(target else no_object)
       at += link.width_of(heap.bytes[at])

@@ -1,9 +1,14 @@
-// The heap's memory, by raw addresses. Objects fill it from the bottom, with no gaps, and relay
-// cells from the top.
+// The heap's memory, by raw addresses. Objects fill it from the bottom, and relay cells from the
+// top.
 //
-// An object can't grow where it is, so a link that's too narrow for a new target is marked as
-// relayed, and the target goes in a relay cell. A cell holds the address of its link and then that
-// of the target, in two bytes each, big-endian. The cells are sorted by their links' addresses.
+// A link can't grow where it is, so one that's too narrow for a new target is marked as relayed,
+// and the target goes in a relay cell. A cell holds the address of its link and then that of the
+// target, in two bytes each, big-endian. The cells are sorted by their links' addresses.
+//
+// An object keeps its address until it's collected, but its contents can move to a higher one. It
+// then leaves a stub, which is a zero byte that acts as a relayed link: its cell leads to the
+// contents. The root, links and references all still lead to the stub. A zero byte with no cell is
+// just the header of an empty object.
 part contents, image, lemmas
 
 import ./header { Header }
@@ -15,14 +20,15 @@ pub type Capacity = Int where 0 <= it <= link.long_reach
 pub type Address = u16
 
 pub const cell_size = 4
+const stub = 0
 
 // Where the parts of one object are. Its data ends where its links start.
-pub data Parts { data_start: Size, links_start: Size, link_count: u16 }
+pub data Parts { start: Address, data_start: Size, links_start: Size, link_count: u16 }
 
 pub type Block {
   pub readonly bytes: List<u8>,
 
-  // One bit for each address, which is set if an object starts there.
+  // One bit for each address, which is set if it's an object's. It isn't set for moved contents.
   pub readonly starts: List<u64>,
 
   pub readonly objects_end: Capacity,
@@ -53,15 +59,26 @@ pub fn Block.cell_count(self) -> Size { (@bytes.size - @cells_start) / cell_size
 pub fn Block.has_object(self, address: Address) -> Bool { is_marked(@starts, address) }
 
 pub fn Block.parts(self, object: Address) -> Parts {
-  proved require data_address(@bytes, object) <= @bytes.size
+  proved require @is_well_formed() and @has_object(object)
   claim never panics
-  claim result.data_start == data_address(@bytes, object)
-  claim result.links_start == link_address(@bytes, object, 0)
+  claim result.start == @start_of(object)
+  claim result.data_start == data_address(@bytes, result.start)
+  claim result.links_start == link_address(@bytes, result.start, 0)
   claim result.link_count == @links_of(object).size
 
-  Header { link_count, data_size } = header.load(@bytes, object)
-  data_start = Int(object) + header.size_of(@bytes[object])
-  Parts { data_start, links_start: data_start + data_size, link_count }
+  start = if @bytes[object] == stub { @follow_stub(object) } else { object }
+  Header { link_count, data_size } = header.load(@bytes, start)
+  data_start = Int(start) + header.size_of(@bytes[start])
+  Parts { start, data_start, links_start: data_start + data_size, link_count }
+}
+
+fn Block.follow_stub(self, object: Address) -> Address {
+  proved require @has_sorted_cells()
+  claim result == @start_of(object)
+
+  cell = @find_cell(object)
+  has_moved = cell < @bytes.size and @bytes.load_be16(cell) == object
+  if has_moved { @bytes.load_be16(cell + 2) } else { object }
 }
 
 // Returns the address of one of an object's links. They vary in width, so this steps over the
@@ -71,16 +88,17 @@ pub fn Block.find_link(self, object: Address, slot: Int) -> Address? {
   claim never panics
   claim (result is not none) == (0 <= slot < @links_of(object).size)
   claim if result is some(at) {
-    at == link_address(@bytes, object, slot) and at + width_at(@bytes, at) <= @objects_end
+    at == link_address(@bytes, @start_of(object), slot)
+      and at + width_at(@bytes, at) <= @objects_end
   }
 
   parts = @parts(object)
   if not 0 <= slot < parts.link_count { return none }
 
-  proof links_are_inside(@bytes, object)
+  proof links_are_inside(@bytes, parts.start)
   var at = parts.links_start
   for passed in 0..slot {
-    invariant at == link_address(@bytes, object, passed)
+    invariant at == link_address(@bytes, parts.start, passed)
 
     at += link.width_of(@bytes[at])
   }
@@ -219,7 +237,10 @@ pub fn Block.set_link(edit self, object: Address, slot: Size, target: Address?) 
   proved require slot < @links_of(object).size
   claim @is_sound()
   claim result or identical(self, before)
-  claim if before.needs_new_cell(link_address(before.bytes, object, slot), target) {
+  claim if before.needs_new_cell(
+    link_address(before.bytes, before.start_of(object), slot),
+    target,
+  ) {
     result == (before.free() >= cell_size)
   } else {
     result
@@ -233,7 +254,7 @@ pub fn Block.set_link(edit self, object: Address, slot: Size, target: Address?) 
   claim every other: Address { other == object or @keeps(before, other) }
 
   at = @find_link(object, slot) else panic("the caller checked the slot")
-  proof links_are_inside(@bytes, object)
+  proof links_are_inside(@bytes, @start_of(object))
   if not @set_target(at, target) { return false }
   proof link_was_set(before, self, object, slot)
   true
@@ -355,4 +376,14 @@ fn mark(edit bits: [u64], address: Size) {
   }
 
   bits[address / 64] |= u64(1) << (address % 64)
+}
+
+fn unmark(edit bits: [u64], address: Size) {
+  proved require address < bits.size * 64
+  claim never panics
+  claim every other: Address {
+    is_marked(bits, other) == (other != address and is_marked(old bits, other))
+  }
+
+  bits[address / 64] &= ~(u64(1) << (address % 64))
 }

@@ -4,22 +4,27 @@ part of block
 // Where a broken link leads. No object starts there.
 const nowhere: Address = 65_535
 
+// Where an object's header is. The terms below that take bytes want this address.
+pub spec fn Block.start_of(self, object: Address) -> Address {
+  relayed_target(@cells(), object) else object
+}
+
 pub spec fn Block.data_of(self, object: Address) -> [u8] {
-  start = data_address(@bytes, object)
-  end = link_address(@bytes, object, 0)
+  start = data_address(@bytes, @start_of(object))
+  end = link_address(@bytes, @start_of(object), 0)
   if end <= @bytes.size { @bytes[start..end] } else { [] }
 }
 
 pub spec fn Block.links_of(self, object: Address) -> [Address?] {
   opaque
 
-  claim result.size == header_at(@bytes, object).link_count
+  claim result.size == header_at(@bytes, @start_of(object)).link_count
   claim every slot in 0..result.size {
-    result[slot] == @leads_to(link_address(@bytes, object, slot))
+    result[slot] == @leads_to(link_address(@bytes, @start_of(object), slot))
   }
 
-  range_list(0, header_at(@bytes, object).link_count)
-    .map(slot => { @leads_to(link_address(@bytes, object, slot)) })
+  range_list(0, header_at(@bytes, @start_of(object)).link_count)
+    .map(slot => { @leads_to(link_address(@bytes, @start_of(object), slot)) })
 }
 
 // Whether some chain of links leads from the root to this object.
@@ -83,7 +88,7 @@ spec fn Block.leads_to(self, at: Int) -> Address? {
   match link_at(@bytes, at) {
     :empty => none
     :direct(distance) => if 0 <= at + distance < nowhere { Address(at + distance) } else { nowhere }
-    :relayed => relayed_target(@cells(), at)
+    :relayed => relayed_target(@cells(), at) else nowhere
   }
 }
 
@@ -163,8 +168,8 @@ spec fn is_in_order(cells: [Cell]) -> Bool {
   }
 }
 
-spec fn relayed_target(cells: [Cell], at: Int) -> Address {
-  if cells.find_where(cell => cell.link == at) is some(n) { cells[n].target } else { nowhere }
+spec fn relayed_target(cells: [Cell], at: Int) -> Address? {
+  if cells.find_where(cell => cell.link == at) is some(n) { cells[n].target } else { none }
 }
 
 // Where the cell for the link at this address is, or would go.

@@ -69,8 +69,10 @@ pub fn Block.load(image: [u8], capacity: Capacity) -> Block fails BadImage {
     proof object_was_scanned(objects, Address(start), old_starts, starts, old_links, links)
   }
 
+  unmark_moved_contents(objects, cells, edit starts)
   if root != no_root and not is_marked(starts, root) { fail :bad_root }
   check_links(objects, links, cells, starts)
+  if not are_rising(cells) { fail :spare_relay_cell }
 
   var bytes = List.filled(capacity, u8(0))
   bytes[..objects_size].copy_from(objects)
@@ -113,7 +115,22 @@ fn scan_object(objects: [u8], start: Address, edit links: List<Size>) -> Size? {
   if at <= objects.size { at } else { none }
 }
 
-// The links and the cells are both in order of address, so each relayed link owns the next cell.
+// Moved contents were scanned as an object, but only their stub's cell may lead to them.
+fn unmark_moved_contents(objects: [u8], cells: [u8], edit starts: [u64]) fails BadImage {
+  for n in 0..cells.size / cell_size {
+    object = cells.load_be16(n * cell_size)
+    start = cells.load_be16(n * cell_size + 2)
+    if not is_marked(starts, object) { continue }
+    if objects[object] != stub or start <= object or not is_marked(starts, start) {
+      fail :spare_relay_cell
+    }
+
+    unmark(edit starts, start)
+  }
+}
+
+// The links and the cells are both in order of address, so each relayed link owns the next cell
+// that isn't a stub's.
 fn check_links(objects: [u8], links: [Size], cells: [u8], starts: [u64]) fails BadImage {
   proved require every at in links { holds_link(objects, at) }
   proved require is_rising(links) and cells.size % cell_size == 0
@@ -144,6 +161,7 @@ fn check_links(objects: [u8], links: [Size], cells: [u8], starts: [u64]) fails B
       :empty => {}
       :direct(distance) => if not is_marked(starts, at + distance) { fail :bad_link(at) }
       :relayed => {
+        cell = skip_stubs(cells, cell, starts)
         if cell + cell_size > cells.size or cells.load_be16(cell) != at { fail :bad_link(at) }
         if not is_marked(starts, cells.load_be16(cell + 2)) { fail :bad_link(at) }
         cell += cell_size
@@ -151,7 +169,23 @@ fn check_links(objects: [u8], links: [Size], cells: [u8], starts: [u64]) fails B
     }
   }
 
-  if cell < cells.size { fail :spare_relay_cell }
+  if skip_stubs(cells, cell, starts) < cells.size { fail :spare_relay_cell }
+}
+
+// Returns the offset of the first cell from this one on that isn't a stub's.
+fn skip_stubs(cells: [u8], from: Size, starts: [u64]) -> Size {
+  var cell = from
+  while cell < cells.size and is_marked(starts, cells.load_be16(cell)) { cell += cell_size }
+  cell
+}
+
+// Whether the cells are in order, and no two are for the same address.
+fn are_rising(cells: [u8]) -> Bool {
+  for n in 1..cells.size / cell_size {
+    if cells.load_be16((n - 1) * cell_size) >= cells.load_be16(n * cell_size) { return false }
+  }
+
+  true
 }
 
 spec fn holds_link(objects: [u8], at: Size) -> Bool {
@@ -185,6 +219,6 @@ spec fn is_checked(objects: [u8], cells: [Cell], starts: [u64], at: Size) -> Boo
   match link_at(objects, at) {
     :empty => true
     :direct(distance) => -65_536 < distance < 65_536 and is_marked(starts, at + distance)
-    :relayed => is_marked(starts, relayed_target(cells, at))
+    :relayed => relayed_target(cells, at) is some(target) and is_marked(starts, target)
   }
 }

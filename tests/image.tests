@@ -50,3 +50,55 @@ test "a reference from before a collection is still refused after a save and a l
   reloaded = TinyHeap.load(loaded.collect().heap.image(), 100)
   expect reloaded.data(each(junk, loaded_root)) fails :stale_ref
 }
+
+// The root's stub is at 0, and its contents at 5. They link to the stub at 1 through the link at 7,
+// which is relayed. That object's contents are at 3, and an empty object is at 2.
+const moved_objects: List<u8> = [0, 0, 0, 0b000_00001, 'a', 0b001_00001, 'r', 0]
+
+fn image_with_cells(cells: [(u8, u8)]) -> List<u8> {
+  concat([
+    [0, 0, 0, 8, 0, u8(cells.size)],
+    moved_objects,
+    cells.flat_map(((at, target)) => List<u8>() + [0, at, 0, target]),
+  ])
+}
+
+test "objects whose contents have moved, worked by hand" {
+  image = image_with_cells([(0, 5), (1, 3), (7, 1)])
+  heap = TinyHeap.load(image, each(20, 65_535))
+  root = heap.root() else panic("the image has a root")
+  letter = heap.link(root, 0) else panic("its link is set")
+  expect heap.data(root) == "r".bytes and heap.data(letter) == "a".bytes
+  expect heap.used() == 20 and heap.relay_count() == 3 and heap.image() == image
+  expect heap.collect().heap.image() == [0, 0, 0, 5, 0, 0, 0b001_00001, 'r', 119 + 1, 1, 'a']
+}
+
+test "only a stub's cell may lead to moved contents" {
+  expect TinyHeap.load(image_with_cells([(0, 5), (1, 3), (7, 3)]), 100) fails :bad_link(7)
+
+  var image = image_with_cells([(0, 5), (1, 3), (7, 1)])
+  image[1] = 5
+  expect TinyHeap.load(image, 100) fails :bad_root
+
+  image = image_with_cells([(0, 5), (1, 3)])
+  image[6 + 7] = 119 - 4
+  expect TinyHeap.load(image, 100) fails :bad_link(7)
+}
+
+test "a stub's cell has to lead to contents of its own" {
+  cells = each<List<(u8, u8)>>(
+    [(0, 0), (7, 1)],          // It leads to itself,
+    [(0, 4), (7, 1)],          // into some data,
+    [(0, 8), (7, 1)],          // past the end,
+    [(2, 0), (7, 1)],          // backward,
+    [(0, 5), (1, 5), (7, 1)],  // or to another object's contents.
+    [(0, 3), (0, 5), (7, 1)],  // A stub has two cells.
+    [(1, 3), (0, 5), (7, 1)],  // The cells are out of order.
+    [(0, 5), (7, 1), (1, 3)],
+    [(3, 5), (7, 1)],  // An object that has a cell isn't a stub.
+  )
+  expect TinyHeap.load(image_with_cells(cells), 100) fails :spare_relay_cell
+
+  // Moved contents can't be a stub themselves.
+  expect TinyHeap.load(image_with_cells([(0, 2), (2, 5), (7, 1)]), 100) fails :bad_link(7)
+}
