@@ -9,7 +9,7 @@ import ./collector/graph { Graph, no_object }
 import ./collector/layout { Layout, Lineup }
 import ./collector/order { arrange }
 import ./collector/pack { Moves }
-import ./memory/block { Address, Block, is_marked }
+import ./memory/block { Address, Block, Cut, is_marked }
 import ./memory/stamps { Stamp, Stamps }
 
 // A heap's size in bytes, which is at most 65,535 because that's how far a link can reach.
@@ -101,10 +101,11 @@ pub fn TinyHeap.load(image: [u8], capacity: Capacity) -> TinyHeap fails BadImage
 
 pub fn TinyHeap.capacity(self) -> Capacity { @block.bytes.size }
 
-// Returns how many bytes are taken, including relay cells and objects that nothing reaches.
+// Returns how many bytes are taken, including relay cells, objects that nothing reaches, and the
+// gaps that splices leave.
 pub fn TinyHeap.used(self) -> Size { @block.used() }
 
-// Returns how many links go through a relay cell, which takes four bytes.
+// Returns how many relay cells there are, for links and for spliced objects. Each takes four bytes.
 pub fn TinyHeap.relay_count(self) -> Size { @block.cell_count() }
 
 // Returns the object from which all the others that matter can be reached.
@@ -121,7 +122,7 @@ pub fn TinyHeap.set_root(edit self, object: Ref?) fails Refusal {
   @block.root = @address_of_any(object)
 }
 
-// Adds an object. Its data's size and its number of links never change.
+// Adds an object, after all the others.
 pub fn TinyHeap.add(edit self, data: [u8], links: [Ref?] = []) -> Ref fails Refusal {
   spec before = old self
   spec is_valid = every target in links { before.is_target(target) }
@@ -193,6 +194,23 @@ pub fn TinyHeap.set_data(edit self, object: Ref, offset: Int, data: [u8]) fails 
   size = @data(object).size
   if not 0 <= offset <= size - data.size { fail :outside_data }
   @block.set_data(object.address, offset, data)
+}
+
+// Removes some of an object's data, and inserts other bytes in its place. It stays the same object,
+// so references and links to it lead to the new data.
+pub fn TinyHeap.splice_data(edit self, object: Ref, offset: Int, remove_count: Int, data: [u8] = [])
+    fails Refusal {
+  claim never allocates
+
+  size = @data(object).size
+  if not (0 <= offset <= size and 0 <= remove_count <= size - offset) { fail :outside_data }
+  if remove_count == data.size {
+    @block.set_data(object.address, offset, data)
+    return
+  }
+
+  cut = Cut { start: offset, removed: remove_count, inserted: data.size }
+  if not @block.splice(object.address, cut, data) { fail :full }
 }
 
 pub fn TinyHeap.link_count(self, object: Ref) -> Size fails Refusal {

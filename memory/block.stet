@@ -9,7 +9,7 @@
 // then leaves a stub, which is a zero byte that acts as a relayed link: its cell leads to the
 // contents. The root, links and references all still lead to the stub. A zero byte with no cell is
 // just the header of an empty object.
-part contents, image, lemmas
+part contents, image, lemmas, splice
 
 import ./header { Header }
 import ./link { Link }
@@ -96,14 +96,13 @@ pub fn Block.find_link(self, object: Address, slot: Int) -> Address? {
   if not 0 <= slot < parts.link_count { return none }
 
   proof links_are_inside(@bytes, parts.start)
-  var at = parts.links_start
-  for passed in 0..slot {
-    invariant at == link_address(@bytes, parts.start, passed)
+  Address(@skip_links(parts.links_start, slot))
+}
 
-    at += link.width_of(@bytes[at])
-  }
-
-  Address(at)
+fn Block.skip_links(self, first: Size, count: Size) -> Size {
+  var at = first
+  for _ in 0..count { at += link.width_of(@bytes[at]) }
+  at
 }
 
 // Returns the object that the link at this address leads to.
@@ -280,7 +279,7 @@ fn Block.set_target(edit self, at: Address, target: Address?) -> Bool {
 
     @set_cell(at, address)
   } else {
-    if has_cell { @remove_cell(at) }
+    if has_cell { @remove_cells(at, at + 1) }
     @store_link(at, width, value)
   }
 
@@ -347,21 +346,22 @@ fn Block.insert_cell(edit self, at: Address) {
   prove every i in n..before.size { @cells()[i + 1] == before[i] }
 }
 
-fn Block.remove_cell(edit self, at: Address) {
-  proved require @has_sorted_cells() and @cells().any(cell => cell.link == at)
+// Gives back the cells of the links in a range of addresses.
+fn Block.remove_cells(edit self, from: Size, to: Size) {
+  proved require @has_sorted_cells() and from <= to
   claim @has_sorted_cells() and @bytes[..@objects_end] == (old @bytes)[..@objects_end]
-  claim @keeps_other_cells(old self, at)
+  claim every at: Address {
+    relayed_target(@cells(), at)
+      == if from <= at < to { none } else { relayed_target((old self).cells(), at) }
+  }
 
-  spec n = position(@cells(), at)
-  spec before = @cells()
-  cell = @find_cell(at)
-  @bytes.copy_items(@cells_start, @cells_start + cell_size, cell - @cells_start)
+  first = @find_cell(from)
+  size = @find_cell(to) - first
+  @bytes.copy_items(@cells_start, @cells_start + size, first - @cells_start)
 
   // Free memory is kept at zero, so that heaps with the same contents are equal.
-  @bytes.store_be32(@cells_start, 0)
-  @cells_start += cell_size
-  prove every i in 0..n { @cells()[i] == before[i] }
-  prove every i in n..@cells().size { @cells()[i] == before[i + 1] }
+  @bytes[@cells_start..@cells_start + size].fill(0)
+  @cells_start += size
 }
 
 pub fn is_marked(bits: [u64], address: Int) -> Bool {

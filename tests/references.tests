@@ -108,6 +108,45 @@ test "heaps stay apart when their data ends in its own checksum" {
   expect other.data(root) fails :stale_ref
 }
 
+test "two loads of an image that splice alike refuse each other's new objects" {
+  var heap = TinyHeap.new(4096)
+  heap.set_root(heap.add("r", [heap.add("A")]))
+  var one = TinyHeap.load(heap.image(), 4096), other = TinyHeap.load(heap.image(), 4096)
+  root = one.root() else panic("the root was saved")
+  macro = one.link(root, 0) else panic("its link is set")
+  one.splice_data(macro, 1, 0, "a")
+  other.splice_data(macro, 1, 0, "a")
+
+  x = one.add("XXXX")
+  y = other.add("YYYY")
+  expect one.data(y) fails :stale_ref and other.data(x) fails :stale_ref
+}
+
+test "an object that's added where a loaded one was shortened is still a new one" {
+  var heap = TinyHeap.new(100)
+  heap.set_root(heap.add("a long macro"))
+  var one = TinyHeap.load(heap.image(), 100), other = TinyHeap.load(heap.image(), 100)
+  root = one.root() else panic("the root was saved")
+  one.splice_data(root, 1, 11)
+  other.splice_data(root, 1, 11)
+
+  x = one.add("XXXX")
+  y = other.add("YYYY")
+  expect one.data(y) fails :stale_ref and other.data(x) fails :stale_ref
+  expect one.root() == root and one.data(root) == "a".bytes
+}
+
+test "a copy's reference can't lead to moved contents, or to the gap that they left" {
+  var heap = two_macros()
+  var other = copy heap
+  macro = heap.add("a long macro")
+  _ = heap.add([])
+  heap.splice_data(macro, 0, 0, "!")
+
+  _ = other.add(List.filled(each(0, 5, 13), u8(0)))
+  expect heap.data(other.add("b")) fails :stale_ref
+}
+
 // The last two tests show where the check stops, which is the limit that README.md gives.
 test "two loads of an image share its objects' references, and more if they first add the same" {
   image = two_macros().image()

@@ -1,0 +1,117 @@
+import codec
+import shortlinks { NoRoom, Ref, TinyHeap }
+
+fn root_of(heap: TinyHeap) -> Ref { heap.root() else panic("the heap has a root") }
+
+fn append(edit heap: TinyHeap, object: Ref, data: [u8]) {
+  heap.splice_data(object, heap.data(object).size, 0, data)
+}
+
+test "references and links lead to an object's new data" {
+  var heap = TinyHeap.new(4096)
+  greeting = heap.add("hi")
+  root = heap.add("base", [greeting, none, greeting])
+  heap.set_root(root)
+
+  heap.splice_data(greeting, 1, 1, "ello")
+  expect heap.data(greeting) == "hello".bytes
+  expect heap.link(root, 0) == greeting and heap.link(root, 2) == greeting
+
+  packed = heap.collect()
+  expect packed.order == :current and packed.heap.used() == 14
+  expect codec.hex(packed.heap.image()) == "0006000e00000568656c6c6f64626173656c776a"
+}
+
+test "a full heap can't lengthen an object, but can overwrite or shorten it" {
+  var heap = TinyHeap.new(45)
+  root = heap.add("aaaaa" + "b".repeat(30) + "ccccc")
+  heap.set_root(root)
+  before = heap
+  expect heap.used() == 45 and append(edit heap, root, "d") fails :full
+  expect heap == before
+
+  heap.splice_data(root, 0, 1, "z")
+  heap.splice_data(root, 5, 30)
+  expect heap.data(root) == "zaaaaccccc".bytes
+
+  loaded = TinyHeap.load(heap.image(), 45)
+  expect loaded.data(root_of(loaded)) == "zaaaaccccc".bytes
+  expect heap.collect().heap.used() == 11 and loaded.collect().heap.used() == 11
+}
+
+test "a full heap can shorten an object that isn't the last, by any amount" {
+  removed = each(1, 2, 8, 9, 40)
+  text = "0123456789".repeat(4)
+  var heap = TinyHeap.new(48)
+  macro = heap.add(text)
+  heap.set_root(heap.add("r", [macro]))
+  heap.splice_data(root_of(heap), 1, 0)
+  heap.splice_data(root_of(heap), 0, 1, "R")
+
+  heap.splice_data(macro, 0, removed)
+  expect heap.data(macro) == text.bytes[removed..] and heap.used() == 48
+  loaded = TinyHeap.load(heap.image(), 48)
+  expect loaded.used() == 48 and loaded.collect().heap.image() == heap.collect().heap.image()
+}
+
+test "recording a macro takes only the bytes that it gains" {
+  var heap = TinyHeap.new(205)
+  root = heap.add([])
+  heap.set_root(root)
+  for size in 1..=200 {
+    append(edit heap, root, [u8(size)])
+    expect heap.used() == size + if size <= 31 { 1 } else { 5 }
+  }
+
+  expect append(edit heap, root, "x") fails :full
+  expect heap.data(root) == List.filled_by(200, n => u8(n + 1))
+}
+
+test "recording into an older macro moves it just once" {
+  // The macro's header is wider than it has to be, so a longer one would fit where it is.
+  var heap = TinyHeap.load([0, 0, 0, 7, 0, 0, 255, 0, 0, 0, 1, 'a', 0], 100)
+  macro = root_of(heap)
+  for size in 2..=31 {
+    append(edit heap, macro, "a")
+    expect heap.used() == 7 + 4 + 1 + size and heap.relay_count() == 1
+  }
+}
+
+test "the room that a splice needs doesn't depend on how many links lead to the object" {
+  var heap = TinyHeap.new(1906)
+  macro = heap.add("x")
+  root = heap.add([], List<Ref?>.filled(1000, macro))
+  heap.set_root(root)
+  expect heap.used() == 1895
+
+  append(edit heap, macro, "y")
+  for slot in 0..1000 { expect heap.link(root, slot) == macro }
+  expect heap.data(macro) == "xy".bytes and heap.relay_count() <= 1
+}
+
+test "a one-byte object grows, and is left as it is if no layout fits" {
+  var heap = TinyHeap.new(260)
+  root = heap.add([], List<Ref?>.filled(118, none))
+  heap.set_root(root)
+  for slot in 0..118 { heap.set_link(root, slot, heap.add([])) }
+  expect heap.used() == 241 and heap.relay_count() == 0
+
+  macro = heap.link(root, 116) else panic("every link is set")
+  append(edit heap, macro, "x")
+  expect heap.collect() fails NoRoom { needed: 302, .. }
+  expect heap.data(macro) == "x".bytes
+
+  packed = TinyHeap.load(heap.image(), 302).collect()
+  expect packed.heap.used() == 302 and packed.order == :centered
+}
+
+test "data that no heap could hold is refused" {
+  var heap = TinyHeap.new(65_535)
+  macro = heap.add("a")
+  before = heap
+  expect append(edit heap, macro, List.filled(each(65_530, 65_535, 70_000), u8(1))) fails :full
+  expect heap == before
+
+  append(edit heap, macro, List.filled(65_529, u8(1)))
+  expect heap.used() == 65_535
+}
