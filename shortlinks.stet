@@ -210,7 +210,7 @@ pub fn TinyHeap.splice_data(edit self, object: Ref, offset: Int, remove_count: I
   }
 
   cut = Cut { start: offset, removed: remove_count, inserted: data.size }
-  if not @block.splice(object.address, cut, data) { fail :full }
+  if not @block.splice(object.address, cut, data, Cut {}, _ => none) { fail :full }
 }
 
 pub fn TinyHeap.link_count(self, object: Ref) -> Size fails Refusal {
@@ -265,6 +265,26 @@ pub fn TinyHeap.set_link(edit self, object: Ref, slot: Int, target: Ref?) fails 
   count = @link_count(object)
   if not 0 <= slot < count { fail :no_such_link }
   if not @block.set_link(object.address, slot, @address_of_any(target)) { fail :full }
+}
+
+// Removes some of an object's links, and inserts links to these targets in their place. Later links
+// are renumbered, and keep their targets. It stays the same object.
+pub fn TinyHeap.splice_links(
+  edit self,
+  object: Ref,
+  slot: Int,
+  remove_count: Int,
+  targets: [Ref?] = [],
+) fails Refusal {
+  claim never allocates
+
+  count = @link_count(object)
+  if not (0 <= slot <= count and 0 <= remove_count <= count - slot) { fail :no_such_link }
+  for target in targets { _ = @address_of_any(target) }
+  if remove_count == 0 and targets.is_empty() { return }
+
+  cut = Cut { start: slot, removed: remove_count, inserted: targets.size }
+  if not @block.splice(object.address, Cut {}, [], cut, n => targets[n]?.address) { fail :full }
 }
 
 // Returns a new heap with just the objects that the root reaches, and no relay cells. This one is

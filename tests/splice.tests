@@ -115,3 +115,95 @@ test "data that no heap could hold is refused" {
   append(edit heap, macro, List.filled(65_529, u8(1)))
   expect heap.used() == 65_535
 }
+
+fn links_of(heap: TinyHeap, object: Ref) -> List<Ref?> {
+  List.filled_by(heap.link_count(object), slot => heap.link(object, slot))
+}
+
+test "links are inserted and removed, and the later ones keep their targets" {
+  var heap = TinyHeap.new(4096)
+  a = heap.add("A")
+  b = heap.add("B")
+  c = heap.add("C")
+  root = heap.add("r", [a, b])
+  heap.set_root(root)
+
+  heap.splice_links(root, 1, 0, [root, none, c])
+  expect links_of(heap, root) == [a, root, none, c, b]
+  heap.splice_links(root, 0, 2)
+  expect links_of(heap, root) == [none, c, b] and heap.data(root) == "r".bytes
+
+  if each(true, false) { heap = TinyHeap.load(heap.image(), 4096) }
+  expect codec.hex(heap.collect().heap.image()) == "00040009000001420143617277726f"
+}
+
+test "an invalid splice is refused for its first fault, and changes nothing" {
+  var heap = TinyHeap.new(each(5, 4096))
+  stale = heap.add("abc", [none])
+  heap.set_root(stale)
+  heap = heap.collect().heap
+  root = root_of(heap)
+  before = heap
+
+  most = Int.max_value()
+  for (offset, count) in [(2, 2), (4, 0), (-1, 1), (1, -1), (1, most), (most, most)] {
+    expect heap.splice_data(root, offset, count, "x") fails :outside_data and heap == before
+  }
+
+  for (slot, count) in [(2, 0), (1, 1), (-1, 1), (1, -1), (1, most), (Int.min_value(), 0)] {
+    expect heap.splice_links(root, slot, count, [stale]) fails :no_such_link and heap == before
+  }
+
+  expect heap.splice_data(stale, -1, 1) fails :stale_ref and heap == before
+  expect heap.splice_links(stale, -1, 1) fails :stale_ref and heap == before
+  expect heap.splice_links(root, 1, 0, [none, stale]) fails :stale_ref and heap == before
+  if heap.capacity() == 5 {
+    expect heap.splice_links(root, 1, 0, [root]) fails :full and heap == before
+  } else {
+    heap.splice_data(root, 3, 0, "d")
+    expect heap.data(root) == "abcd".bytes
+  }
+}
+
+test "a splice of nothing succeeds in a full heap" {
+  var heap = TinyHeap.new(3)
+  object = heap.add("a", [none])
+  before = heap
+  heap.splice_data(object, each(0, 1), 0)
+  heap.splice_links(object, each(0, 1), 0)
+  expect heap == before
+}
+
+test "an object holds one relay cell however often it's spliced, and its links give theirs back" {
+  var heap = TinyHeap.new(4096)
+  layer = heap.add("base", [none, none, none])
+  _ = heap.add(List.filled(200, u8(0)))
+  far = heap.add("far")
+  for slot in 0..3 { heap.set_link(layer, slot, far) }
+  expect heap.relay_count() == 3
+
+  for left in reverse 0..3 {
+    heap.splice_links(layer, 0, 1)
+    append(edit heap, layer, "!")
+    expect heap.relay_count() == 1 and links_of(heap, layer) == List<Ref?>.filled(left, far)
+  }
+}
+
+test "the last object gains its first links where it is" {
+  var heap = TinyHeap.new(17)
+  layer = heap.add("base")
+  heap.splice_links(layer, 0, 0, List<Ref?>.filled(8, layer))
+  expect heap.used() == 17 and heap.data(layer) == "base".bytes
+  expect links_of(heap, layer) == List<Ref?>.filled(8, layer)
+}
+
+test "more links than any heap could hold are refused" {
+  var heap = TinyHeap.new(65_535)
+  layer = heap.add([])
+  before = heap
+  expect heap.splice_links(layer, 0, 0, List<Ref?>.filled(each(65_531, 70_000), none)) fails :full
+  expect heap == before
+
+  heap.splice_links(layer, 0, 0, List<Ref?>.filled(65_530, none))
+  expect heap.used() == 65_535 and heap.link_count(layer) == 65_530
+}
