@@ -18,6 +18,15 @@ test "the largest heap agrees with the plain versions, as it's edited, saved and
   }
 }
 
+test "the largest heap agrees with the plain versions as it's spliced" {
+  set_time_limit(120s)
+  var rng = random.new(each(0..3)), session = Session.new(largest)
+  while session.heap.used() < largest - 10 { session.edit_or_splice_at_random(edit rng) }
+  session.expect_agreement()
+  session.expect_to_load_back()
+  _ = session.collect()
+}
+
 test "the largest crowded heaps agree with the plain collector" {
   set_time_limit(120s)
   var rng = random.new(each(0..8)), session = Session.new(largest)

@@ -100,7 +100,7 @@ fn lay_out(objects: [Object], root: Int, order: Order, sequence: [Int]) -> Layou
 }
 
 // Returns an object's header and data.
-fn body(object: Object) -> List<u8> {
+pub fn body(object: Object) -> List<u8> {
   (links, size) = (object.links.size, object.data.size)
   if links <= 7 and size <= 31 and (links, size) != (7, 31) {
     concat([[u8(links * 32 + size)], object.data])

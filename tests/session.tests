@@ -1,6 +1,6 @@
 // Makes the same edits and collections in a heap and in a plain list of objects.
 import random
-import shortlinks { Capacity, NoRoom, Order, Ref, TinyHeap }
+import shortlinks { Capacity, NoRoom, Order, Ref, Refusal, TinyHeap }
 import ./plain { Object }
 
 pub data Session {
@@ -10,6 +10,12 @@ pub data Session {
 
   // The heap's reference to each of the objects.
   refs: List<Ref> = [],
+
+  // The objects that have been spliced since the last collection.
+  spliced: Set<Int> = Set(),
+
+  // The object that was last added or lengthened, if there's been no other splice since.
+  recording: Int? = none,
 }
 
 pub fn Session.new(capacity: Capacity) -> Session { Session { heap: TinyHeap.new(capacity) } }
@@ -17,6 +23,7 @@ pub fn Session.new(capacity: Capacity) -> Session { Session { heap: TinyHeap.new
 pub fn Session.add(edit self, data: [u8], links: [Int?]) {
   @refs.push(@heap.add(data, links.map(target => @ref_to(target))))
   @objects.push(Object { data, links })
+  @recording = @objects.size - 1
 }
 
 pub fn Session.set_link(edit self, object: Int, slot: Int, target: Int?) {
@@ -27,6 +34,63 @@ pub fn Session.set_link(edit self, object: Int, slot: Int, target: Int?) {
 pub fn Session.set_root(edit self, object: Int?) {
   @heap.set_root(@ref_to(object))
   @root = object
+}
+
+// What a splice may take, and the most that it may need to be free.
+data Room { most: Int, is_exact: Bool = false }
+
+fn usual_room(after: Object) -> Room { Room { most: 9 + after.data.size + 3 * after.links.size } }
+
+// Makes a splice, unless it's refused for lack of room. Returns whether it was made.
+fn Session.splice(
+  edit self,
+  object: Int,
+  take after: Object,
+  room: Room,
+  splice: fn(edit TinyHeap) fails Refusal,
+) -> Bool {
+  before = @heap
+  splice(edit @heap) catch e {
+    expect e == :full and before.capacity() - before.used() < room.most and @heap == before
+    return false
+  }
+
+  taken = @heap.used() - before.used()
+  expect if room.is_exact { taken == room.most } else { taken <= room.most }
+  @objects[object] = after
+  @spliced.add(object)
+  @recording = none
+  true
+}
+
+pub fn Session.splice_data(edit self, object: Int, offset: Int, remove_count: Int, bytes: [u8]) {
+  before = @objects[object]
+  data = before.data[..offset] + bytes + before.data[offset + remove_count..]
+  after = Object { data, links: before.links }
+  gain = bytes.size - remove_count
+  room = if gain == 0 or (gain < 0 and before.links.is_empty()) {
+    Room { most: 0 }
+  } else if gain > 0 and before.links.is_empty() and @recording == object {
+    Room { most: plain.body(after).size - plain.body(before).size, is_exact: true }
+  } else {
+    usual_room(after)
+  }
+
+  ref = @refs[object]
+  is_made = @splice(object, after, room, (edit heap) => {
+    heap.splice_data(ref, offset, remove_count, bytes)
+  })
+
+  if is_made and gain > 0 { @recording = object }
+}
+
+pub fn Session.splice_links(edit self, object: Int, slot: Int, remove_count: Int, targets: [Int?]) {
+  Object { data, links } = @objects[object]
+  after = Object { data, links: links[..slot] + targets + links[slot + remove_count..] }
+  room = if remove_count == 0 and targets.is_empty() { Room { most: 0 } } else { usual_room(after) }
+  ref = @refs[object]
+  refs = targets.map(target => @ref_to(target))
+  _ = @splice(object, after, room, (edit heap) => heap.splice_links(ref, slot, remove_count, refs))
 }
 
 fn Session.ref_to(self, object: Int?) -> Ref? { @refs[try object] }
@@ -56,6 +120,28 @@ fn Session.try_an_edit(edit self, edit rng: random.Rng) {
     bytes = rng.bytes(rng.below(data.size - offset + 1))
     @heap.set_data(@refs[object], offset, bytes)
     @objects[object].data[offset..offset + bytes.size].copy_from(bytes)
+  }
+}
+
+// Half of these are splices, which favor the object that's being recorded.
+pub fn Session.edit_or_splice_at_random(edit self, edit rng: random.Rng) {
+  if @objects.is_empty() or rng.chance(0.5) { return @edit_at_random(edit rng) }
+
+  object = if @recording is some(last) and rng.chance(0.5) {
+    last
+  } else {
+    rng.below(@objects.size)
+  }
+
+  is_data = rng.chance(0.7)
+  size = if is_data { @objects[object].data.size } else { @objects[object].links.size }
+  start = rng.below(size + 1)
+  removed = rng.below(size - start + 1)
+  inserted = rng.below(if rng.chance(0.2) { 40 } else { 3 })
+  if is_data {
+    @splice_data(object, start, removed, rng.bytes(inserted))
+  } else {
+    @splice_links(object, start, removed, List.filled_by(inserted, _ => @pick_target(edit rng)))
   }
 }
 
@@ -99,6 +185,31 @@ pub fn Session.expect_agreement(self) {
   }
 }
 
+// Loads the heap's image, and walks it from the root beside the plain objects.
+pub fn Session.expect_to_load_back(self) {
+  loaded = TinyHeap.load(@heap.image(), @heap.capacity())
+  expect loaded.used() == @heap.used() and loaded.relay_count() == @heap.relay_count()
+  var found = Map<Int, Ref>(), pending: List<(Int?, Ref?)> = [(@root, loaded.root())]
+  while pending.pop() is some((object, target)) {
+    expect (object is none) == (target is none)
+    (some(i), some(ref)) = (object, target) else continue
+    if found.get(i) is some(known) {
+      expect known == ref
+      continue
+    }
+
+    found[i] = ref
+    expect loaded.data(ref) == @objects[i].data and loaded.link_count(ref) == @objects[i].links.size
+    for slot, next in @objects[i].links { pending.push((next, loaded.link(ref, slot))) }
+  }
+
+  // The order is kept too. This has room for the layouts that a smaller heap would refuse.
+  expected = plain.collect(@objects, @root)
+  if expected.size <= 65_535 {
+    expect TinyHeap.load(@heap.image(), 65_535).collect().heap.image() == expected.image
+  }
+}
+
 // Collects both sides, and carries on with the packed heap. Returns the order that won, or none if
 // no layout fit.
 pub fn Session.collect(edit self) -> Order? {
@@ -125,6 +236,8 @@ pub fn Session.collect(edit self) -> Order? {
   }
 
   @heap = packed.heap
+  @spliced = Set()
+  @recording = none
   @refs = kept.filter_map(i => packed.moved(@refs[i]))
   @root = @root.map(root => new_position[root])
   @objects = kept.map(i => Object {
