@@ -1,4 +1,5 @@
-// Collects the largest heap of each shape, and walks it beside the original.
+// Collects the largest heap of each shape, and walks it beside the original. Then does the same
+// after the most splices that a heap can hold, and the largest.
 import shortlinks { Ref, TinyHeap }
 import ../bench/shapes { Shape }
 
@@ -33,13 +34,50 @@ fn compare(before: TinyHeap, after: TinyHeap) -> Int {
   pairs.size
 }
 
+fn collect_and_compare(name: Str, heap: TinyHeap) {
+  packed = heap.collect()
+  check(packed.heap.relay_count() == 0, "no relay cells remain")
+  check(packed.bytes_saved >= 0, "none of these shapes grows")
+  count = compare(heap, TinyHeap.load(packed.heap.image(), 65_535))
+  check(compare(heap, TinyHeap.load(heap.image(), 65_535)) == count, "the heap loads back")
+  Console.print("{name}: {count} objects in {packed.heap.used()} bytes")
+}
+
+// Each key goes at the front, so all the others have to move.
+fn longest_recording() -> TinyHeap {
+  var heap = TinyHeap.new(65_535)
+  macro = heap.add([])
+  heap.set_root(macro)
+  for key in reverse 0..65_530 { heap.splice_data(macro, 0, 0, [u8(key % 251)]) }
+  check(heap.data(macro) == List.filled_by(65_530, key => u8(key % 251)), "every key is recorded")
+  heap
+}
+
+// A list whose objects have all moved.
+fn most_stubs() -> TinyHeap {
+  var heap = TinyHeap.new(65_535)
+  objects = List.filled_by(7282, _ => heap.add([]))
+  for n in 1..objects.size { heap.splice_links(objects[n - 1], 0, 0, [objects[n]]) }
+  check(heap.relay_count() == objects.size - 1, "each object that moved has one cell")
+  heap.set_root(objects[0])
+  heap
+}
+
+// An object with thousands of relayed links, all of which a splice has to rewrite.
+fn most_relayed_links() -> TinyHeap {
+  var heap = TinyHeap.new(65_535)
+  root = heap.add([], List<Ref?>.filled(8000, none))
+  far = heap.add("far")
+  for slot in 0..8000 { heap.set_link(root, slot, far) }
+  heap.splice_links(root, 4000, 1, [root, none])
+  check(heap.relay_count() == 1 and heap.link(root, 8000) == far, "the links give their cells back")
+  heap.set_root(root)
+  heap
+}
+
 fn main() {
-  for shape in Shape.all {
-    heap = shapes.build(shape, 65_535)
-    packed = heap.collect()
-    check(packed.heap.relay_count() == 0, "no relay cells remain")
-    check(packed.bytes_saved >= 0, "none of these shapes grows")
-    count = compare(heap, TinyHeap.load(packed.heap.image(), 65_535))
-    Console.print("{shape.name}: {count} objects in {packed.heap.used()} bytes")
-  }
+  for shape in Shape.all { collect_and_compare(shape.name, shapes.build(shape, 65_535)) }
+  collect_and_compare("longest recording", longest_recording())
+  collect_and_compare("most stubs", most_stubs())
+  collect_and_compare("most relayed links", most_relayed_links())
 }
