@@ -167,7 +167,19 @@ proof fn objects_fit(graph: Graph, heap: Block) {
   claim graph.objects.sum(object => object.narrow_size()) <= heap.objects_end
   claim graph.objects.size + graph.targets.size <= heap.objects_end
 
-  objects_fit_below(graph.objects, heap.objects_end)
+  contents =
+    graph.objects.map(object => Object { ..object, address: heap.start_of(object.address) })
+  prove every id, object in graph.objects {
+    contents[id].address + contents[id].narrow_size()
+      <= heap.end_of(object.address)
+      <= heap.objects_end
+  } by {
+    heap.object_is_inside(object.address)
+  }
+
+  objects_fit_below(contents, heap.objects_end)
+  prove contents.map(object => object.narrow_size())
+    == graph.objects.map(object => object.narrow_size())
 }
 
 proof fn objects_fit_below(objects: [Object], end: Int) {

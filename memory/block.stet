@@ -77,7 +77,7 @@ fn Block.follow_stub(self, object: Address) -> Address {
   claim result == @start_of(object)
 
   cell = @find_cell(object)
-  has_moved = cell < @bytes.size and @bytes.load_be16(cell) == object
+  has_moved = cell + cell_size <= @bytes.size and @bytes.load_be16(cell) == object
   if has_moved { @bytes.load_be16(cell + 2) } else { object }
 }
 
@@ -100,14 +100,24 @@ pub fn Block.find_link(self, object: Address, slot: Int) -> Address? {
 }
 
 fn Block.skip_links(self, first: Size, count: Size) -> Size {
+  proved require past_links(@bytes, first, count) <= @bytes.size
+  claim result == past_links(@bytes, first, count)
+  claim never panics
+
   var at = first
-  for _ in 0..count { at += link.width_of(@bytes[at]) }
+  for passed in 0..count {
+    invariant at == past_links(@bytes, first, passed)
+
+    proof links_are_apart(@bytes, first, passed, count)
+    at += link.width_of(@bytes[at])
+  }
+
   at
 }
 
 // Returns the object that the link at this address leads to.
 pub fn Block.target(self, at: Size) -> Address? {
-  proved require @is_well_formed() and @leads_to(at) != nowhere
+  proved require @has_sorted_cells() and @leads_to(at) != nowhere
   proved require at + width_at(@bytes, at) <= @objects_end
   claim result == @leads_to(at)
   claim never panics
@@ -144,6 +154,7 @@ pub fn Block.add(
   claim (result is none) == (planned_end > @cells_start)
   claim if result is some(object) {
     object == before.objects_end
+      and @start_of(object) == object
       and @objects_end == planned_end
       and not before.has_object(object)
       and @has_object(object)
@@ -207,7 +218,7 @@ pub fn Block.add(
   @objects_end = end
   prove header_at(@bytes, Address(start)) == counts
     and data_address(@bytes, Address(start)) == data_start
-  proof links_are_where_planned(@bytes, Address(start), planned)
+  proof links_are_where_planned(@bytes, links_start, planned)
   proof object_was_added(before, self, Address(start))
   Address(start)
 }
@@ -220,6 +231,7 @@ pub fn Block.set_data(edit self, object: Address, offset: Size, data: [u8]) {
   claim @is_sound()
   claim @data_of(object) == old_data[..offset] + data + old_data[offset + data.size..]
   claim @links_of(object) == before.links_of(object)
+    and @start_of(object) == before.start_of(object)
   claim every other: Address { other == object or @keeps(before, other) }
 
   start = @parts(object).data_start + offset
@@ -249,7 +261,7 @@ pub fn Block.set_link(edit self, object: Address, slot: Size, target: Address?) 
     @links_of(object) == before.links_of(object).with_item_at(slot, target)
   }
 
-  claim @data_of(object) == before.data_of(object)
+  claim @data_of(object) == before.data_of(object) and @start_of(object) == before.start_of(object)
   claim every other: Address { other == object or @keeps(before, other) }
 
   at = @find_link(object, slot) else panic("the caller checked the slot")
@@ -355,6 +367,8 @@ fn Block.remove_cells(edit self, from: Size, to: Size) {
       == if from <= at < to { none } else { relayed_target((old self).cells(), at) }
   }
 
+  spec before = @cells()
+  spec (low, high) = (position(before, from), position(before, to))
   first = @find_cell(from)
   size = @find_cell(to) - first
   @bytes.copy_items(@cells_start, @cells_start + size, first - @cells_start)
@@ -362,6 +376,10 @@ fn Block.remove_cells(edit self, from: Size, to: Size) {
   // Free memory is kept at zero, so that heaps with the same contents are equal.
   @bytes[@cells_start..@cells_start + size].fill(0)
   @cells_start += size
+  prove @cells().size == before.size - (high - low)
+  prove every i in 0..low { @cells()[i] == before[i] }
+  prove every i in low..@cells().size { @cells()[i] == before[i + high - low] }
+  proof cells_were_removed(before, @cells(), from, to)
 }
 
 pub fn is_marked(bits: [u64], address: Int) -> Bool {

@@ -9,6 +9,8 @@ pub spec fn Block.start_of(self, object: Address) -> Address {
   relayed_target(@cells(), object) else object
 }
 
+pub spec fn Block.end_of(self, object: Address) -> Int { end_address(@bytes, @start_of(object)) }
+
 pub spec fn Block.data_of(self, object: Address) -> [u8] {
   start = data_address(@bytes, @start_of(object))
   end = link_address(@bytes, @start_of(object), 0)
@@ -41,11 +43,13 @@ pub spec fn Block.reaches_in(self, object: Address, steps: Int) -> Bool {
   }
 }
 
-// Whether the object is in both blocks or in neither, with the same data and links.
+// Whether the object is in both blocks or in neither, with the same place, data and links.
 pub spec fn Block.keeps(self, before: Block, object: Address) -> Bool {
   @has_object(object) == before.has_object(object)
     and if @has_object(object) {
-      @data_of(object) == before.data_of(object) and @links_of(object) == before.links_of(object)
+      @start_of(object) == before.start_of(object)
+        and @data_of(object) == before.data_of(object)
+        and @links_of(object) == before.links_of(object)
     }
 }
 
@@ -67,21 +71,30 @@ pub spec fn Block.is_target(self, target: Address?) -> Bool {
 pub spec fn Block.is_well_formed(self) -> Bool {
   @starts.size * 64 >= @bytes.size
     and @has_sorted_cells()
-    and are_apart(@bytes, @starts, @objects_end)
+    and (every at: Address { at < @objects_end or relayed_target(@cells(), at) is none })
+    and (every object: Address {
+      if @has_object(object) { @is_in_place(object) }
+    })
+    and every object: Address, other: Address {
+      if @has_object(object) and @has_object(other) and object != other {
+        not @covers(object, other) and not @covers(object, @start_of(other))
+      }
+    }
+}
+
+// Whether the object's contents are among the objects, and are at its address or after its stub.
+spec fn Block.is_in_place(self, object: Address) -> Bool {
+  object <= @start_of(object)
+    and @end_of(object) <= @objects_end
+    and (@start_of(object) == object or @bytes[object] == stub)
+}
+
+spec fn Block.covers(self, object: Address, at: Int) -> Bool {
+  @start_of(object) <= at < @end_of(object)
 }
 
 spec fn Block.has_sorted_cells(self) -> Bool {
   (@bytes.size - @cells_start) % cell_size == 0 and is_in_order(@cells())
-}
-
-spec fn are_apart(bytes: [u8], starts: [u64], objects_end: Int) -> Bool {
-  every object: Address {
-    if is_marked(starts, object) {
-      end_address(bytes, object) <= objects_end and every other: Address {
-        if is_marked(starts, other) and object < other { end_address(bytes, object) <= other }
-      }
-    }
-  }
 }
 
 spec fn Block.leads_to(self, at: Int) -> Address? {
@@ -109,13 +122,15 @@ spec fn data_address(bytes: [u8], object: Address) -> Int {
 }
 
 pub spec fn link_address(bytes: [u8], object: Address, slot: Int) -> Int {
-  claim result >= data_address(bytes, object) + header_at(bytes, object).data_size + max(slot, 0)
+  past_links(bytes, data_address(bytes, object) + header_at(bytes, object).data_size, slot)
+}
 
-  if slot <= 0 {
-    return data_address(bytes, object) + header_at(bytes, object).data_size
-  }
+// Where this many links end, if they start here.
+spec fn past_links(bytes: [u8], first: Int, count: Int) -> Int {
+  claim result >= first + max(count, 0)
 
-  previous = link_address(bytes, object, slot - 1)
+  if count <= 0 { return first }
+  previous = past_links(bytes, first, count - 1)
   previous + width_at(bytes, previous)
 }
 

@@ -71,6 +71,7 @@ pub fn Block.load(image: [u8], capacity: Capacity) -> Block fails BadImage {
     proof object_was_scanned(objects, Address(start), old_starts, starts, old_links, links)
   }
 
+  spec scanned = starts
   unmark_moved_contents(objects, cells, edit starts)
   if root != no_root and not is_marked(starts, root) { fail :bad_root }
   check_links(objects, links, cells, starts)
@@ -87,7 +88,7 @@ pub fn Block.load(image: [u8], capacity: Capacity) -> Block fails BadImage {
     root: if root == no_root { none } else { root },
   }
 
-  proof checked_block_is_sound(loaded, objects, links)
+  proof checked_block_is_sound(loaded, objects, scanned, links)
   loaded
 }
 
@@ -119,7 +120,17 @@ fn scan_object(objects: [u8], start: Address, edit links: List<Size>) -> Size? {
 
 // Moved contents were scanned as an object, but only their stub's cell may lead to them.
 fn unmark_moved_contents(objects: [u8], cells: [u8], edit starts: [u64]) fails BadImage {
+  proved require every object: Address {
+    if is_marked(starts, object) { object < objects.size }
+  }
+
+  claim if succeeds {
+    have_own_contents(objects, cells_in(cells), old starts, starts)
+  }
+
   for n in 0..cells.size / cell_size {
+    invariant have_own_contents(objects, cells_in(cells)[..n], old starts, starts)
+
     object = cells.load_be16(n * cell_size)
     start = cells.load_be16(n * cell_size + 2)
     if not is_marked(starts, object) { continue }
@@ -135,8 +146,11 @@ fn unmark_moved_contents(objects: [u8], cells: [u8], edit starts: [u64]) fails B
 // that isn't a stub's.
 fn check_links(objects: [u8], links: [Size], cells: [u8], starts: [u64]) fails BadImage {
   proved require every at in links { holds_link(objects, at) }
-  proved require is_rising(links) and cells.size % cell_size == 0
-  claim if succeeds { is_in_order(cells_in(cells)) }
+  proved require cells.size % cell_size == 0
+  claim if succeeds {
+    every each in cells_in(cells) { each.link < objects.size or is_marked(starts, each.link) }
+  }
+
   claim if succeeds {
     every at in links { is_checked(objects, cells_in(cells), starts, at) }
   }
@@ -146,18 +160,8 @@ fn check_links(objects: [u8], links: [Size], cells: [u8], starts: [u64]) fails B
     spec owned = cells_in(cells)[..cell / cell_size]
 
     invariant 0 <= cell <= cells.size and cell % cell_size == 0
-    invariant is_in_order(owned)
-    invariant every each in owned {
-      done > 0 and each.link <= links[done - 1] and is_marked(starts, each.target)
-    }
-
-    invariant every n in 0..done {
-      if link_at(objects, links[n]) is :direct(distance) { is_marked(starts, links[n] + distance) }
-    }
-
-    invariant every n in 0..done {
-      if link_at(objects, links[n]) is :relayed { owned.any(each => each.link == links[n]) }
-    }
+    invariant every each in owned { each.link < objects.size or is_marked(starts, each.link) }
+    invariant every n in 0..done { is_checked(objects, cells_in(cells), starts, links[n]) }
 
     match link.load(objects, at) {
       :empty => {}
@@ -176,28 +180,77 @@ fn check_links(objects: [u8], links: [Size], cells: [u8], starts: [u64]) fails B
 
 // Returns the offset of the first cell from this one on that isn't a stub's.
 fn skip_stubs(cells: [u8], from: Size, starts: [u64]) -> Size {
+  proved require from <= cells.size and from % cell_size == 0 and cells.size % cell_size == 0
+  claim from <= result <= cells.size and result % cell_size == 0
+  claim every n in from / cell_size..result / cell_size {
+    is_marked(starts, cells_in(cells)[n].link)
+  }
+
   var cell = from
-  while cell < cells.size and is_marked(starts, cells.load_be16(cell)) { cell += cell_size }
+  while cell + cell_size <= cells.size and is_marked(starts, cells.load_be16(cell)) {
+    invariant from <= cell <= cells.size and cell % cell_size == 0
+    invariant every n in from / cell_size..cell / cell_size {
+      is_marked(starts, cells_in(cells)[n].link)
+    }
+
+    cell += cell_size
+  }
+
   cell
 }
 
 // Whether the cells are in order, and no two are for the same address.
 fn are_rising(cells: [u8]) -> Bool {
+  claim if result { has_no_repeats(cells_in(cells)) }
+
   for n in 1..cells.size / cell_size {
+    invariant every j in 0..min(n, cells.size / cell_size) {
+      every i in 0..j { cells_in(cells)[i].link < cells_in(cells)[j].link }
+    }
+
     if cells.load_be16((n - 1) * cell_size) >= cells.load_be16(n * cell_size) { return false }
   }
 
   true
 }
 
-spec fn holds_link(objects: [u8], at: Size) -> Bool {
-  at < objects.size and at + link.width_of(objects[at]) <= objects.size
+spec fn are_apart(bytes: [u8], starts: [u64], objects_end: Int) -> Bool {
+  every object: Address {
+    if is_marked(starts, object) {
+      end_address(bytes, object) <= objects_end and every other: Address {
+        if is_marked(starts, other) and object < other { end_address(bytes, object) <= other }
+      }
+    }
+  }
 }
 
-spec fn is_rising(links: [Size]) -> Bool {
-  every j in 0..links.size {
-    every i in 0..j { links[i] <= links[j] }
+// Whether each of these cells that's an object's leads from a stub to something that was scanned,
+// and that's no other object's.
+spec fn have_own_contents(objects: [u8], cells: [Cell], scanned: [u64], starts: [u64]) -> Bool {
+  (every address: Address {
+    if is_marked(starts, address) { is_marked(scanned, address) }
+  })
+    and every n, cell in cells {
+      if is_marked(starts, cell.link) {
+        objects.get(cell.link) == stub
+          and cell.link < cell.target
+          and is_marked(scanned, cell.target)
+          and not is_marked(starts, cell.target)
+          and every earlier in 0..n {
+            if is_marked(starts, cells[earlier].link) { cells[earlier].target != cell.target }
+          }
+      }
+    }
+}
+
+spec fn has_no_repeats(cells: [Cell]) -> Bool {
+  every j in 0..cells.size {
+    every i in 0..j { cells[i].link < cells[j].link }
   }
+}
+
+spec fn holds_link(objects: [u8], at: Size) -> Bool {
+  at < objects.size and at + link.width_of(objects[at]) <= objects.size
 }
 
 spec fn adds_links(objects: [u8], object: Address, before: [Size], after: [Size]) -> Bool {
@@ -221,6 +274,6 @@ spec fn is_checked(objects: [u8], cells: [Cell], starts: [u64], at: Size) -> Boo
   match link_at(objects, at) {
     :empty => true
     :direct(distance) => -65_536 < distance < 65_536 and is_marked(starts, at + distance)
-    :relayed => relayed_target(cells, at) is some(target) and is_marked(starts, target)
+    :relayed => any cell in cells { cell.link == at and is_marked(starts, cell.target) }
   }
 }

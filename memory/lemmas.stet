@@ -1,10 +1,10 @@
 // Steps that the block's proofs share.
 part of block
 
-// An object's links are in order, and end where it does.
-proof fn links_are_apart(bytes: [u8], object: Address, slot: Int, later: Int) {
+// Links are in order, and an object's last one ends where it does.
+proof fn links_are_apart(bytes: [u8], first: Int, slot: Int, later: Int) {
   require 0 <= slot <= later
-  claim link_address(bytes, object, slot) + later - slot <= link_address(bytes, object, later)
+  claim past_links(bytes, first, slot) + later - slot <= past_links(bytes, first, later)
 }
 
 proof fn links_are_inside(bytes: [u8], object: Address) {
@@ -16,20 +16,19 @@ proof fn links_are_inside(bytes: [u8], object: Address) {
 }
 
 pub proof fn Block.object_is_inside(self, object: Address) {
-  spec end = end_address(@bytes, object)
+  spec start = @start_of(object)
+  spec end = @end_of(object)
   spec link_count = @links_of(object).size
   spec data_size = @data_of(object).size
 
   require @is_well_formed(), @has_object(object)
 
-  claim end <= @objects_end and link_address(@bytes, object, 0) + link_count <= end
-  claim every slot in 0..link_count { link_address(@bytes, object, slot + 1) <= end }
-  claim object
-      + Header { link_count: u16(link_count), data_size: u16(data_size) }.size()
-      + data_size
-    <= link_address(@bytes, object, 0)
+  claim end <= @objects_end and link_address(@bytes, start, 0) + link_count <= end
+  claim every slot in 0..link_count { link_address(@bytes, start, slot + 1) <= end }
+  claim start + Header { link_count: u16(link_count), data_size: u16(data_size) }.size() + data_size
+    <= link_address(@bytes, start, 0)
 
-  links_are_inside(@bytes, object)
+  links_are_inside(@bytes, start)
 }
 
 spec fn has_same_shape(before: [u8], after: [u8], object: Address) -> Bool {
@@ -76,6 +75,19 @@ proof fn cell_was_set(before: [Cell], after: [Cell], n: Int) {
   claim relayed_target(after, after[n].link) == after[n].target
 }
 
+proof fn cells_were_removed(before: [Cell], after: [Cell], from: Int, to: Int) {
+  spec (low, high) = (position(before, from), position(before, to))
+
+  require is_in_order(before), from <= to, after.size == before.size - (high - low)
+  require every i in 0..low { after[i] == before[i] }
+  require every i in low..after.size { after[i] == before[i + high - low] }
+
+  claim is_in_order(after)
+  claim every at: Address {
+    relayed_target(after, at) == if from <= at < to { none } else { relayed_target(before, at) }
+  }
+}
+
 // Whether the two differ only in the link at this address, which keeps its width, and in its cell.
 spec fn Block.changes_one_link(self, before: Block, at: Int) -> Bool {
   @has_same_frame(before)
@@ -105,11 +117,12 @@ proof fn target_is_kept(before: Block, after: Block, at: Int) {
 
 // An object keeps its links if all but its data is the same.
 proof fn links_are_kept(before: Block, after: Block, object: Address) {
-  spec links_start = link_address(before.bytes, object, 0)
-  spec end = end_address(before.bytes, object)
+  spec start = before.start_of(object)
+  spec links_start = link_address(before.bytes, start, 0)
+  spec end = before.end_of(object)
 
-  require end <= min(before.bytes.size, after.bytes.size)
-  require every i in object..data_address(before.bytes, object) {
+  require end <= min(before.bytes.size, after.bytes.size), after.start_of(object) == start
+  require every i in start..data_address(before.bytes, start) {
     after.bytes.get(i) == before.bytes.get(i)
   }
 
@@ -118,109 +131,137 @@ proof fn links_are_kept(before: Block, after: Block, object: Address) {
     relayed_target(after.cells(), at) == relayed_target(before.cells(), at)
   }
 
-  claim has_same_shape(before.bytes, after.bytes, object)
+  claim has_same_shape(before.bytes, after.bytes, start)
   claim after.links_of(object) == before.links_of(object)
 
-  links_are_inside(before.bytes, object)
+  links_are_inside(before.bytes, start)
+}
+
+// Whether both have the same byte at this address, and the same cell for it.
+spec fn Block.agrees_at(self, before: Block, at: Int) -> Bool {
+  @bytes.get(at) == before.bytes.get(at)
+    and relayed_target(@cells(), at) == relayed_target(before.cells(), at)
 }
 
 proof fn object_is_kept(before: Block, after: Block, object: Address) {
-  spec end = end_address(before.bytes, object)
+  require before.is_in_place(object), after.bytes.size == before.bytes.size
+  require after.agrees_at(before, object)
+  require every at in before.start_of(object)..before.end_of(object) { after.agrees_at(before, at) }
 
-  require end <= min(before.bytes.size, after.bytes.size)
-  require every i in object..end { after.bytes[i] == before.bytes[i] }
-  require every at in object..end {
-    relayed_target(after.cells(), at) == relayed_target(before.cells(), at)
-  }
-
-  claim end_address(after.bytes, object) == end
+  claim after.start_of(object) == before.start_of(object)
+  claim after.end_of(object) == before.end_of(object)
   claim after.data_of(object) == before.data_of(object)
   claim after.links_of(object) == before.links_of(object)
 
   links_are_kept(before, after, object)
 }
 
-// What holds after any edit that stays inside one object and keeps its shape.
+// What holds after any edit of one object. It may shrink, grow if it's the last, or move to the
+// end.
 proof fn others_are_kept(before: Block, after: Block, object: Address) {
-  spec end = end_address(before.bytes, object)
+  spec (start, end) = (before.start_of(object), before.end_of(object))
+  spec (new_start, new_end) = (after.start_of(object), after.end_of(object))
 
   require before.is_sound(), before.has_object(object)
-  require after.has_same_frame(before), after.has_sorted_cells()
-  require end_address(after.bytes, object) == end
-  require every target in after.links_of(object) { before.is_target(target) }
-  require every i in 0..before.objects_end {
-    object <= i < end or after.bytes[i] == before.bytes[i]
+  require after.starts == before.starts, after.root == before.root
+  require after.bytes.size == before.bytes.size, after.has_sorted_cells()
+  require new_start == start or new_start == before.objects_end
+  require if new_start == start and end < before.objects_end {
+    new_end <= end and after.objects_end == before.objects_end
+  } else {
+    after.objects_end == new_end
   }
 
-  require every i in 0..before.objects_end {
-    object <= i < end or relayed_target(after.cells(), i) == relayed_target(before.cells(), i)
+  require after.is_in_place(object)
+  require every at: Address {
+    at < after.objects_end or relayed_target(after.cells(), at) is none
+  }
+
+  require every target in after.links_of(object) { before.is_target(target) }
+  require every at in 0..before.objects_end {
+    at == object or start <= at < end or after.agrees_at(before, at)
   }
 
   claim after.is_sound() and every other: Address { other == object or after.keeps(before, other) }
 
   prove every other: Address {
     if other != object and before.has_object(other) {
-      end_address(after.bytes, other) == end_address(before.bytes, other)
+      after.start_of(other) == before.start_of(other)
+        and after.end_of(other) == before.end_of(other)
         and after.data_of(other) == before.data_of(other)
         and after.links_of(other) == before.links_of(other)
+        and after.is_in_place(other)
     }
   } by {
+    prove not before.covers(object, other) and not before.covers(object, before.start_of(other))
+    prove not before.covers(other, object) and not before.covers(other, start)
     object_is_kept(before, after, other)
   }
 
-  prove are_apart(after.bytes, after.starts, after.objects_end)
+  prove after.is_well_formed()
 }
 
 proof fn data_was_set(before: Block, after: Block, object: Address) {
+  spec start = before.start_of(object)
+
   require before.is_sound(), before.has_object(object)
   require after.has_same_frame(before), after.cells_start == before.cells_start
   require every i in 0..before.bytes.size {
-    data_address(before.bytes, object) <= i < link_address(before.bytes, object, 0)
+    data_address(before.bytes, start) <= i < link_address(before.bytes, start, 0)
       or after.bytes[i] == before.bytes[i]
   }
 
-  claim has_same_shape(before.bytes, after.bytes, object)
+  claim after.start_of(object) == start and has_same_shape(before.bytes, after.bytes, start)
   claim after.links_of(object) == before.links_of(object)
   claim after.is_sound() and every other: Address { other == object or after.keeps(before, other) }
 
+  links_are_inside(before.bytes, start)
+  prove after.cells() == before.cells()
   links_are_kept(before, after, object)
   others_are_kept(before, after, object)
 }
 
 proof fn link_was_set(before: Block, after: Block, object: Address, slot: Int) {
-  spec at = link_address(before.bytes, object, slot)
+  spec start = before.start_of(object)
+  spec at = link_address(before.bytes, start, slot)
 
   require before.is_sound(), before.has_object(object), 0 <= slot < before.links_of(object).size
   require after.changes_one_link(before, at), before.is_target(after.leads_to(at))
 
-  claim after.data_of(object) == before.data_of(object)
+  claim after.start_of(object) == start and after.data_of(object) == before.data_of(object)
   claim after.links_of(object) == before.links_of(object).with_item_at(slot, after.leads_to(at))
   claim after.is_sound() and every other: Address { other == object or after.keeps(before, other) }
 
-  links_are_inside(before.bytes, object)
+  links_are_inside(before.bytes, start)
+  prove after.start_of(object) == start
   prove every other in 0..before.links_of(object).size {
-    other_at = link_address(before.bytes, object, other)
+    other_at = link_address(before.bytes, start, other)
     if other != slot {
       width_at(after.bytes, other_at) == width_at(before.bytes, other_at)
         and after.leads_to(other_at) == before.leads_to(other_at)
     }
   } by {
-    links_are_apart(before.bytes, object, min(slot, other) + 1, max(slot, other))
-    target_is_kept(before, after, link_address(before.bytes, object, other))
+    links_are_apart(
+      before.bytes,
+      link_address(before.bytes, start, 0),
+      min(slot, other) + 1,
+      max(slot, other),
+    )
+    target_is_kept(before, after, link_address(before.bytes, start, other))
   }
 
-  shape_is_kept(before.bytes, after.bytes, object)
+  shape_is_kept(before.bytes, after.bytes, start)
   prove after.links_of(object) == before.links_of(object).with_item_at(slot, after.leads_to(at))
   others_are_kept(before, after, object)
 }
 
-proof fn links_are_where_planned(bytes: [u8], object: Address, planned: [Int]) {
-  require planned.size > 0, planned[0] == link_address(bytes, object, 0)
+proof fn links_are_where_planned(bytes: [u8], first: Int, planned: [Int]) {
+  require planned.size > 0, planned[0] == first
   require every n in 0..planned.size - 1 {
     width_at(bytes, planned[n]) == planned[n + 1] - planned[n]
   }
 
-  claim every n in 0..planned.size { link_address(bytes, object, n) == planned[n] }
+  claim every n in 0..planned.size { past_links(bytes, first, n) == planned[n] }
 }
 
 proof fn object_was_added(before: Block, after: Block, object: Address) {
@@ -236,15 +277,20 @@ proof fn object_was_added(before: Block, after: Block, object: Address) {
     object <= i < after.objects_end or after.bytes[i] == before.bytes[i]
   }
 
-  claim after.is_well_formed() and not before.has_object(object)
+  claim after.is_well_formed()
+    and not before.has_object(object)
+    and after.start_of(object) == object
   claim every other: Address { other == object or after.keeps(before, other) }
 
+  prove after.cells() == before.cells() and after.start_of(object) == object
   prove every other: Address {
     if before.has_object(other) {
       other < object
-        and end_address(after.bytes, other) == end_address(before.bytes, other)
+        and after.start_of(other) == before.start_of(other)
+        and after.end_of(other) == before.end_of(other)
         and after.data_of(other) == before.data_of(other)
         and after.links_of(other) == before.links_of(other)
+        and after.is_in_place(other)
     }
   } by {
     object_is_kept(before, after, other)
@@ -267,10 +313,10 @@ proof fn object_was_scanned(
   }
 
   require are_apart(objects, old_starts, object), lists_every_link(objects, old_starts, old_links)
-  require is_rising(old_links), every at in old_links { at < object and holds_link(objects, at) }
+  require every at in old_links { holds_link(objects, at) }
 
   claim are_apart(objects, starts, end) and lists_every_link(objects, starts, links)
-  claim is_rising(links) and every at in links { at < end and holds_link(objects, at) }
+  claim every at in links { holds_link(objects, at) }
 
   links_are_inside(objects, object)
   prove every i in 0..old_links.size { links[i] == old_links[i] }
@@ -279,29 +325,52 @@ proof fn object_was_scanned(
   }
 }
 
-proof fn checked_block_is_sound(block: Block, objects: [u8], links: [Size]) {
+proof fn checked_block_is_sound(block: Block, objects: [u8], scanned: [u64], links: [Size]) {
   require block.bytes[..block.objects_end] == objects, block.has_sorted_cells()
   require block.bytes.size <= block.starts.size * 64 <= 65_536, block.is_target(block.root)
-  require are_apart(objects, block.starts, objects.size),
-    lists_every_link(objects, block.starts, links)
+  require are_apart(objects, scanned, objects.size), lists_every_link(objects, scanned, links)
+  require has_no_repeats(block.cells()),
+    have_own_contents(objects, block.cells(), scanned, block.starts)
+  require every cell in block.cells() { cell.link < objects.size or block.has_object(cell.link) }
   require every at in links { is_checked(objects, block.cells(), block.starts, at) }
   claim block.is_sound()
 
   prove not block.has_object(nowhere)
-  prove every object: Address {
-    if block.has_object(object) {
-      end_address(block.bytes, object) == end_address(objects, object)
-        and every target in block.links_of(object) { block.is_target(target) }
+  prove every cell in block.cells() { relayed_target(block.cells(), cell.link) == cell.target }
+  prove every start: Address {
+    if is_marked(scanned, start) {
+      has_same_shape(objects, block.bytes, start)
+        and every slot in 0..header_at(objects, start).link_count {
+          block.is_target(block.leads_to(link_address(objects, start, slot)))
+        }
     }
   } by {
-    links_are_inside(objects, object)
-    prove every slot in 0..header_at(objects, object).link_count {
-      at = link_address(objects, object, slot)
+    links_are_inside(objects, start)
+    prove every slot in 0..header_at(objects, start).link_count {
+      at = link_address(objects, start, slot)
       width_at(block.bytes, at) == width_at(objects, at) and block.is_target(block.leads_to(at))
     } by {
-      link_is_kept(objects, block.bytes, link_address(objects, object, slot))
+      link_is_kept(objects, block.bytes, link_address(objects, start, slot))
+    }
+
+    shape_is_kept(objects, block.bytes, start)
+  }
+
+  prove every object: Address {
+    if block.has_object(object) {
+      is_marked(scanned, block.start_of(object))
+        and block.end_of(object) == end_address(objects, block.start_of(object))
+        and block.is_in_place(object)
     }
   }
+
+  prove every object: Address, other: Address {
+    if block.has_object(object) and block.has_object(other) and object != other {
+      block.start_of(object) != other and block.start_of(object) != block.start_of(other)
+    }
+  }
+
+  prove block.is_well_formed()
 }
 
 pub proof fn planned_addresses_rise(first: Int, targets: [Address?], slot: Int, later: Int) {
