@@ -201,6 +201,7 @@ pub fn TinyHeap.set_data(edit self, object: Ref, offset: Int, data: [u8]) fails 
 pub fn TinyHeap.splice_data(edit self, object: Ref, offset: Int, remove_count: Int, data: [u8] = [])
     fails Refusal {
   claim never allocates
+  claim never panics
 
   size = @data(object).size
   if not (0 <= offset <= size and 0 <= remove_count <= size - offset) { fail :outside_data }
@@ -210,7 +211,9 @@ pub fn TinyHeap.splice_data(edit self, object: Ref, offset: Int, remove_count: I
   }
 
   cut = Cut { start: offset, removed: remove_count, inserted: data.size }
-  if not @block.splice(object.address, cut, data, Cut {}, _ => none) { fail :full }
+  if not @block.splice(object.address, cut, data, Cut {}, [], address_in, proof_only([])) {
+    fail :full
+  }
 }
 
 pub fn TinyHeap.link_count(self, object: Ref) -> Size fails Refusal {
@@ -277,6 +280,7 @@ pub fn TinyHeap.splice_links(
   targets: [Ref?] = [],
 ) fails Refusal {
   claim never allocates
+  claim never panics
 
   count = @link_count(object)
   if not (0 <= slot <= count and 0 <= remove_count <= count - slot) { fail :no_such_link }
@@ -284,7 +288,18 @@ pub fn TinyHeap.splice_links(
   if remove_count == 0 and targets.is_empty() { return }
 
   cut = Cut { start: slot, removed: remove_count, inserted: targets.size }
-  if not @block.splice(object.address, Cut {}, [], cut, n => targets[n]?.address) { fail :full }
+  spec addresses = targets.map(target => target?.address)
+  if not @block.splice(
+    object.address,
+    Cut {},
+    [],
+    cut,
+    targets,
+    address_in,
+    proof_only(addresses),
+  ) {
+    fail :full
+  }
 }
 
 // Returns a new heap with just the objects that the root reaches, and no relay cells. This one is
@@ -409,6 +424,8 @@ fn TinyHeap.address_of(self, object: Ref) -> Address fails Refusal {
 }
 
 fn TinyHeap.address_of_any(self, object: Ref?) -> Address? fails Refusal { @address_of(try object) }
+
+fn address_in(target: Ref?) -> Address? { target?.address }
 
 fn TinyHeap.has(self, object: Ref) -> Bool {
   // Generations only rise, so no later collection can bring an old reference back.

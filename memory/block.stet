@@ -9,7 +9,7 @@
 // then leaves a stub, which is a zero byte that acts as a relayed link: its cell leads to the
 // contents. The root, links and references all still lead to the stub. A zero byte with no cell is
 // just the header of an empty object.
-part contents, image, lemmas, splice
+part contents, image, lemmas, splice, splice_proofs
 
 import ./header { Header }
 import ./link { Link }
@@ -344,7 +344,7 @@ fn Block.find_cell(self, at: Size) -> Size {
 fn Block.insert_cell(edit self, at: Address) {
   proved require @has_sorted_cells() and @free() >= cell_size
   claim @has_sorted_cells() and @bytes[..@objects_end] == (old @bytes)[..@objects_end]
-  claim @cells().any(cell => cell.link == at)
+  claim @cells().any(cell => cell.link == at) and @cells_start == old @cells_start - cell_size
   claim @keeps_other_cells(old self, at)
 
   spec n = position(@cells(), at)
@@ -362,6 +362,7 @@ fn Block.insert_cell(edit self, at: Address) {
 fn Block.remove_cells(edit self, from: Size, to: Size) {
   proved require @has_sorted_cells() and from <= to
   claim @has_sorted_cells() and @bytes[..@objects_end] == (old @bytes)[..@objects_end]
+  claim @cells_start >= old @cells_start
   claim every at: Address {
     relayed_target(@cells(), at)
       == if from <= at < to { none } else { relayed_target((old self).cells(), at) }
