@@ -116,6 +116,7 @@ pub fn TinyHeap.set_root(edit self, object: Ref?) fails Refusal {
   claim if fails { fails :stale_ref and identical(self, old self) }
   claim if succeeds { @root() == object }
   claim every other: Ref { @keeps(old self, other) }
+  claim @keeps_recording(old self)
   claim never allocates
   claim never panics
 
@@ -132,6 +133,7 @@ pub fn TinyHeap.add(edit self, data: [u8], links: [Ref?] = []) -> Ref fails Refu
   claim if fails { identical(self, before) }
   claim if succeeds { @has(result) and not before.has(result) }
   claim if succeeds { @data_of(result) == data and @links_of(result) == links }
+  claim if succeeds and links.is_empty() { @is_recording(result) }
 
   // Nothing else changes.
   claim @root() == before.root()
@@ -188,6 +190,7 @@ pub fn TinyHeap.set_data(edit self, object: Ref, offset: Int, data: [u8]) fails 
   }
 
   claim @root() == before.root() and every other: Ref { other == object or @keeps(before, other) }
+  claim @keeps_recording(before)
   claim never allocates
   claim never panics
 
@@ -200,6 +203,55 @@ pub fn TinyHeap.set_data(edit self, object: Ref, offset: Int, data: [u8]) fails 
 // so references and links to it lead to the new data.
 pub fn TinyHeap.splice_data(edit self, object: Ref, offset: Int, remove_count: Int, data: [u8] = [])
     fails Refusal {
+  spec before = old self
+  spec old_data = before.data_of(object)
+  spec link_count = before.links_of(object).size
+  spec is_valid = before.has(object) and is_range(offset, remove_count, old_data.size)
+  spec new_size = old_data.size - remove_count + data.size
+  spec room = 9 + new_size + 3 * link_count
+
+  claim if is_valid {
+    succeeds or (fails :full and before.used() + room > before.capacity())
+  } else if before.has(object) {
+    fails :outside_data
+  } else {
+    fails :stale_ref
+  }
+
+  claim if fails { identical(self, before) }
+  claim if succeeds {
+    @data_of(object) == old_data[..offset] + data + old_data[offset + remove_count..]
+  }
+
+  // It's the same object, and nothing else changes.
+  claim if succeeds {
+    @has(object) and @links_of(object) == before.links_of(object)
+  }
+
+  claim @root() == before.root() and every other: Ref { other == object or @keeps(before, other) }
+
+  claim if succeeds {
+    @used() <= before.used() + room and @relay_count() <= before.relay_count() + 1
+  }
+
+  // However full the heap is, data can be overwritten, and an object with no links can be
+  // shortened.
+  claim if is_valid
+      and (new_size == old_data.size or (new_size < old_data.size and link_count == 0)) {
+    succeeds and @used() <= before.used()
+  }
+
+  // Recording a macro needs and takes only the bytes that it gains, and can then carry on.
+  spec gain = block.unlinked_size(new_size) - block.unlinked_size(old_data.size)
+  claim if is_valid and before.is_recording(object) and new_size > old_data.size {
+    if succeeds {
+      @used() <= before.used() + gain
+    } else {
+      before.used() + gain > before.capacity()
+    }
+  }
+
+  claim if succeeds and new_size > old_data.size and link_count == 0 { @is_recording(object) }
   claim never allocates
   claim never panics
 
@@ -262,6 +314,7 @@ pub fn TinyHeap.set_link(edit self, object: Ref, slot: Int, target: Ref?) fails 
   // Nothing else changes.
   claim if succeeds { @has(object) and @data_of(object) == before.data_of(object) }
   claim @root() == before.root() and every other: Ref { other == object or @keeps(before, other) }
+  claim @keeps_recording(before)
   claim never allocates
   claim never panics
 
@@ -279,6 +332,39 @@ pub fn TinyHeap.splice_links(
   remove_count: Int,
   targets: [Ref?] = [],
 ) fails Refusal {
+  spec before = old self
+  spec old_links = before.links_of(object)
+  spec is_inside = is_range(slot, remove_count, old_links.size)
+  spec is_valid = before.has(object)
+    and is_inside
+    and every target in targets { before.is_target(target) }
+  spec room = 9 + before.data_of(object).size + 3 * (old_links.size - remove_count + targets.size)
+
+  claim if is_valid {
+    succeeds or (fails :full and before.used() + room > before.capacity())
+  } else if before.has(object) and not is_inside {
+    fails :no_such_link
+  } else {
+    fails :stale_ref
+  }
+
+  claim if fails { identical(self, before) }
+  claim if succeeds {
+    @links_of(object) == old_links[..slot] + targets + old_links[slot + remove_count..]
+  }
+
+  // It's the same object, and nothing else changes.
+  claim if succeeds { @has(object) and @data_of(object) == before.data_of(object) }
+  claim @root() == before.root() and every other: Ref { other == object or @keeps(before, other) }
+
+  claim if succeeds {
+    @used() <= before.used() + room and @relay_count() <= before.relay_count() + 1
+  }
+
+  claim if is_valid and remove_count == 0 and targets.is_empty() {
+    succeeds and identical(self, before)
+  }
+
   claim never allocates
   claim never panics
 

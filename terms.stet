@@ -24,6 +24,22 @@ spec fn TinyHeap.keeps(self, before: TinyHeap, object: Ref) -> Bool {
     }
 }
 
+// Whether this many items, from this one on, are all in a list of this size.
+spec fn is_range(start: Int, count: Int, size: Int) -> Bool {
+  start >= 0 and count >= 0 and start + count <= size
+}
+
+// Whether the object has no links, and can be lengthened where it is.
+spec fn TinyHeap.is_recording(self, object: Ref) -> Bool {
+  @has(object) and @block.can_extend(object.address)
+}
+
+spec fn TinyHeap.keeps_recording(self, before: TinyHeap) -> Bool {
+  every object: Ref {
+    if before.is_recording(object) { @is_recording(object) }
+  }
+}
+
 spec fn Packed.knows(self, object: Ref) -> Bool {
   object.stamp == @old_stamps.at(object.address) and is_marked(@old_starts, object.address)
 }
