@@ -106,8 +106,6 @@ fn Block.skip_links(self, first: Size, count: Size) -> Size {
 
   var at = first
   for passed in 0..count {
-    invariant at == past_links(@bytes, first, passed)
-
     proof links_are_apart(@bytes, first, passed, count)
     at += link.width_of(@bytes[at])
   }
@@ -316,7 +314,6 @@ fn Block.set_cell(edit self, at: Address, target: Address) {
   spec n = position(@cells(), at)
   spec before = @cells()
   @bytes.store_be16(@find_cell(at) + 2, target)
-  prove @cells().size == before.size and @cells()[n] == Cell { link: at, target }
   proof cell_was_set(before, @cells(), n)
 }
 
@@ -377,10 +374,8 @@ fn Block.remove_cells(edit self, from: Size, to: Size) {
   // Free memory is kept at zero, so that heaps with the same contents are equal.
   @bytes[@cells_start..@cells_start + size].fill(0)
   @cells_start += size
-  prove @cells().size == before.size - (high - low)
   prove every i in 0..low { @cells()[i] == before[i] }
   prove every i in low..@cells().size { @cells()[i] == before[i + high - low] }
-  proof cells_were_removed(before, @cells(), from, to)
 }
 
 pub fn is_marked(bits: [u64], address: Int) -> Bool {

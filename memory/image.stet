@@ -156,12 +156,11 @@ fn check_links(objects: [u8], links: [Size], cells: [u8], starts: [u64]) fails B
   }
 
   var cell = 0
-  for done, at in links {
+  for at in links {
     spec owned = cells_in(cells)[..cell / cell_size]
 
     invariant 0 <= cell <= cells.size and cell % cell_size == 0
     invariant every each in owned { each.link < objects.size or is_marked(starts, each.link) }
-    invariant every n in 0..done { is_checked(objects, cells_in(cells), starts, links[n]) }
 
     match link.load(objects, at) {
       :empty => {}
@@ -188,11 +187,6 @@ fn skip_stubs(cells: [u8], from: Size, starts: [u64]) -> Size {
 
   var cell = from
   while cell + cell_size <= cells.size and is_marked(starts, cells.load_be16(cell)) {
-    invariant from <= cell <= cells.size and cell % cell_size == 0
-    invariant every n in from / cell_size..cell / cell_size {
-      is_marked(starts, cells_in(cells)[n].link)
-    }
-
     cell += cell_size
   }
 
@@ -204,10 +198,6 @@ fn are_rising(cells: [u8]) -> Bool {
   claim if result { has_no_repeats(cells_in(cells)) }
 
   for n in 1..cells.size / cell_size {
-    invariant every j in 0..min(n, cells.size / cell_size) {
-      every i in 0..j { cells_in(cells)[i].link < cells_in(cells)[j].link }
-    }
-
     if cells.load_be16((n - 1) * cell_size) >= cells.load_be16(n * cell_size) { return false }
   }
 

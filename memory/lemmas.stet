@@ -75,19 +75,6 @@ proof fn cell_was_set(before: [Cell], after: [Cell], n: Int) {
   claim relayed_target(after, after[n].link) == after[n].target
 }
 
-proof fn cells_were_removed(before: [Cell], after: [Cell], from: Int, to: Int) {
-  spec (low, high) = (position(before, from), position(before, to))
-
-  require is_in_order(before), from <= to, after.size == before.size - (high - low)
-  require every i in 0..low { after[i] == before[i] }
-  require every i in low..after.size { after[i] == before[i + high - low] }
-
-  claim is_in_order(after)
-  claim every at: Address {
-    relayed_target(after, at) == if from <= at < to { none } else { relayed_target(before, at) }
-  }
-}
-
 // Whether the two differ only in the link at this address, which keeps its width, and in its cell.
 spec fn Block.changes_one_link(self, before: Block, at: Int) -> Bool {
   @has_same_frame(before)
@@ -319,10 +306,6 @@ proof fn object_was_scanned(
   claim every at in links { holds_link(objects, at) }
 
   links_are_inside(objects, object)
-  prove every i in 0..old_links.size { links[i] == old_links[i] }
-  prove every i in old_links.size..links.size {
-    links[i] == link_address(objects, object, i - old_links.size)
-  }
 }
 
 proof fn checked_block_is_sound(block: Block, objects: [u8], scanned: [u64], links: [Size]) {

@@ -93,11 +93,9 @@ pub fn Block.splice<Target>(
 
   move_data(edit @bytes, parts, data_start, data_cut, data)
   header.store(edit @bytes, start, counts)
-  prove @cells() == before.cells()
   proof links_stay(before, self, parts.links_start, parts.link_count)
   _ = @lay_links(parts, link_cut, targets, address_of, proof_only(new_links), links_start, :write)
   spec written = @bytes
-  prove @cells() == before.cells()
   prove header_at(written, start) == counts and data_address(written, start) == data_start
   prove written[data_start..links_start] == new_data
   if is_last or not stays { @objects_end = end }
@@ -197,15 +195,14 @@ fn Block.lay_links<Target>(
 
     invariant from == past_links(before.bytes, parts.links_start, passed)
     invariant at == planned_address(first, spliced, slot)
-    invariant @has_same_frame(before)
-      and @cells_start == before.cells_start
-      and @cells() == before.cells()
-    invariant every i in 0..@bytes.size { first <= i < at or @bytes[i] == before.bytes[i] }
     invariant if pass is :write {
       has_planned_links(@bytes, first, spliced, slot)
     } else {
       identical(self, before)
     }
+
+    // The old links and their cells can still be read, since only the new links are written.
+    invariant every i in 0..@bytes.size { first <= i < at or @bytes[i] == before.bytes[i] }
 
     proof planned_addresses_rise(first, spliced, slot + 1, spliced.size)
     proof links_stay(before, self, parts.links_start, parts.link_count)

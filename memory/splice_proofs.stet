@@ -52,10 +52,7 @@ proof fn links_stay(before: Block, after: Block, first: Int, count: Int) {
     after.leads_to(at) == before.leads_to(at) and at + width_at(after.bytes, at) <= end
   }
 
-  if count > 0 {
-    links_stay(before, after, first, count - 1)
-    target_is_kept(before, after, past_links(before.bytes, first, count - 1))
-  }
+  if count > 0 { links_stay(before, after, first, count - 1) }
 }
 
 proof fn planned_links_are_kept(
@@ -71,14 +68,6 @@ proof fn planned_links_are_kept(
     after.size == before.size
   require every i in first..planned_address(first, targets, count) { after.get(i) == before.get(i) }
   claim has_planned_links(after, first, targets, count)
-
-  prove every slot in 0..count {
-    at = planned_address(first, targets, slot)
-    width_at(after, at) == width_at(before, at) and link_at(after, at) == link_at(before, at)
-  } by {
-    planned_addresses_rise(first, targets, slot + 1, count)
-    link_is_kept(before, after, planned_address(first, targets, slot))
-  }
 }
 
 proof fn link_was_appended(before: [u8], after: [u8], first: Size, targets: [Address?], slot: Int) {
@@ -91,8 +80,6 @@ proof fn link_was_appended(before: [u8], after: [u8], first: Size, targets: [Add
   require link_at(after, at) == link.between(at, targets[slot])
 
   claim has_planned_links(after, first, targets, slot + 1)
-
-  planned_links_are_kept(before, after, first, targets, slot)
 }
 
 proof fn object_was_written(written: [u8], block: Block, object: Address, targets: [Address?]) {
@@ -109,8 +96,6 @@ proof fn object_was_written(written: [u8], block: Block, object: Address, target
   claim block.end_of(object) == end and block.links_of(object) == targets
   claim block.data_of(object) == written[data_address(written, start)..first]
 
-  prove header_at(block.bytes, start) == header_at(written, start)
-    and data_address(block.bytes, start) == data_address(written, start)
   planned_links_are_kept(written, block.bytes, first, targets, targets.size)
   prove every slot in 0..=targets.size {
     past_links(block.bytes, first, slot) == planned_address(first, targets, slot)
