@@ -20,7 +20,8 @@ fn main() {
   // Objects have moved, so get new references from the root, or from packed.moved(layer).
   root = heap.root() else return
   macro = heap.link(root, 0) else return
-  Console.print(heap.data(macro).utf8_lossy())  // hello
+  heap.splice_data(macro, 5, 0, ", world")  // Every link to the macro leads to the longer one.
+  Console.print(heap.data(macro).utf8_lossy())  // hello, world
 }
 ```
 demo/main.stet is a longer program, which also shows a relay cell and a restore.
@@ -30,8 +31,10 @@ demo/main.stet is a longer program, which also shows a relay cell and a restore.
 | `TinyHeap.new(capacity)` | Makes an empty heap of up to 65,535 bytes. |
 | `add(data, links)` | Adds an object, and returns a `Ref` to it. A link may be `none`. |
 | `root()`, `set_root(object)` | Get and set the object that a collection starts from. |
-| `data(object)`, `set_data(object, offset, bytes)` | Read and overwrite an object's data. To change its size, add a new object and link to that. |
+| `data(object)`, `set_data(object, offset, bytes)` | Read and overwrite an object's data. |
+| `splice_data(object, offset, remove_count, bytes)` | Removes some of its data, and inserts other bytes in their place. |
 | `link_count(object)`, `link(object, slot)`, `set_link(object, slot, target)` | Read and set its links. Finding one steps over those before it. |
+| `splice_links(object, slot, remove_count, targets)` | Removes some of its links, and inserts others in their place. Later links are renumbered. A target may be `none`, or the object itself. |
 | `used()`, `capacity()`, `relay_count()` | Say how full the heap is. |
 | `collect()` | Returns the packed `heap`, the `bytes_saved` and the `order` that won. It fails with `NoRoom` if no layout fits the capacity, and never changes the original. |
 | `packed.moved(object)` | Turns a `Ref` from before the collection into a new one, or `none` if its object was garbage. |
@@ -39,7 +42,17 @@ demo/main.stet is a longer program, which also shows a relay cell and a restore.
 
 An edit that has no room fails with `:full`, and nothing is collected unless you ask.
 
-Use a `Ref` only with the heap that it came from, and **drop your references when you go back to a copy or load an image**. One from before a collection fails with `:stale_ref` in the packed heap, and an unrelated heap refuses it too, by a 64-bit hash. But two new heaps, two copies, or two loads of one image can accept each other's references, and **may find the wrong object** by them:
+A spliced object stays the same object, so your references, the root and every link to it lead to its new contents. A splice may remove or insert nothing, and may start at the end, to append. The room that it needs doesn't depend on how many links lead to the object:
+
+| A splice that | Needs and takes at most |
+|-|-|
+| removes and inserts nothing, keeps the data's size, or shortens an object with no links | nothing |
+| lengthens the data of the object that you last added or lengthened, if it has no links and there's been no other splice, collection or load since | the bytes that it gains, header included |
+| does anything else | 9 bytes, plus the new data's size, plus 3 for each link that the object then has |
+
+So recording a macro key by key wastes nothing, but each splice of an object that has links can leave a whole old copy until the next collection. Insert many links in one call.
+
+Use a `Ref` only with the heap that it came from, or one that comes from that by edits and collections, and **drop your references when you go back to a copy or load an image**. One from before a collection fails with `:stale_ref` in the packed heap, and an unrelated heap refuses it too, by a 64-bit hash. But two new heaps, two copies, or two loads of one image can accept each other's references, and **may find the wrong object** by them:
 - They share the references to the objects that they began with.
 - They share those to later objects too, if the first object that each added (since it was made, loaded or packed) was the same when it was added. That's always so for a copy that's made after an `add`.
 
@@ -52,7 +65,9 @@ An object is a header, its data and its links. The header is one byte for up to 
 | 2 bytes | 2,047 |
 | 3 bytes | 65,535 |
 
-An edit can't widen a link. If its new target is too far, it goes through a four-byte *relay cell* until the next collection.
+`set_link` can't widen a link. If its new target is too far, it goes through a four-byte *relay cell* until the next collection.
+
+An object with no links is spliced where it is, if it's the last one or it's being shortened. Any other change of size, or splice of links, writes the object's contents after all the others. It keeps its address, and one relay cell leads from there to the contents. Its links are rewritten to reach their targets, and give their own cells back. The gap that a splice leaves is zeroed, and counts in `used()` until the next collection. In an image it reads as empty objects that nothing reaches.
 
 The orders are `current`, `depth_first`, `breadth_first` and `centered`, which puts each object in the middle of its children. In a tie the earliest of those wins, so collecting twice gives the same bytes as collecting once. Widening can outweigh the relay cells that it replaces, and then `bytes_saved` is negative. A heap with no relay cells never grows.
 
@@ -83,6 +98,8 @@ These hold for every heap that the package can make, at any capacity. The claims
 **Editing**
 - `add`, `set_data`, `set_link` and `set_root` make the change that's asked for, with or without a relay cell, and every other object, link and reference stays as it was. No edit changes the capacity.
 - An edit that's refused says why, and leaves the heap as it was. `set_link` refuses a valid one only if it needs a new relay cell and there's no room, so even in a full heap a link can be emptied. `add` refuses one only if the object wouldn't fit with the widest header and links.
+- `splice_data` and `splice_links` remove and insert just what's asked for. The object keeps the rest of its contents, and the root, every reference and every other link lead where they did.
+- A refused splice gives the first of these that applies: a stale object, a range that's outside the object, a stale target, a full heap. A splice needs and takes no more room than the table above says, and adds at most one relay cell.
 - No two objects overlap, and the root and every link are empty or lead to an object. Reading and editing refuse a reference to a place where no object starts.
 - Editing or reading objects never allocates.
 
@@ -95,10 +112,12 @@ No input can make `load`, `moved`, an edit or a read of an object panic. A colle
 The proofs assume that memory doesn't run out, and that Stet's standard library does what it claims.
 
 ## What's only tested
+- That a spliced object keeps its place in the current order, so that a heap packs to the same bytes whether it was spliced or not.
+- That an object holds at most one relay cell besides its links', however often it's spliced, and that a removed link gives its cell back.
 - The sequence of objects in each order, that collecting twice gives the same bytes as collecting once, and that a heap with no relay cells never grows.
-- `load` accepts every image that a heap saves, and gives back the same objects. Which problem it reports in a bad one.
+- `load` accepts every image that a heap saves, and gives back the same objects, order and bytes used. Which problem it reports in a bad one.
 - The exact bytes of the formats.
-- Just when a nearly full heap refuses to add an object, how `used()` and `relay_count()` change with each edit, and the size that `NoRoom` reports.
+- Just when a nearly full heap refuses to add an object, how `used()` and `relay_count()` change with edits other than splices, and the size that `NoRoom` reports.
 - A reference from some other heap is refused, as far as is said above. That includes one from before a save and a load.
 
-Random edits are compared with a plain list of objects, and packed heaps with a plain collector's, byte for byte, at capacities from 60 to 65,535 bytes. test/largest.stet packs six shapes of heap at the largest capacity.
+Random edits and splices are compared with a plain list of objects, and packed heaps with a plain collector's, byte for byte, at capacities from 60 to 65,535 bytes. test/largest.stet packs six shapes of heap at the largest capacity, and three more that are built by splices.
