@@ -368,7 +368,17 @@ fn Block.remove_cells(edit self, from: Size, to: Size) {
   spec before = @cells()
   spec (low, high) = (position(before, from), position(before, to))
   first = @find_cell(from)
-  size = @find_cell(to) - first
+
+  // There's usually at most one, so stepping is quicker than another search.
+  var end = first
+  while end + cell_size <= @bytes.size and @bytes.load_be16(end) < to {
+    invariant first <= end <= @cells_start + cell_size * high and (end - first) % cell_size == 0
+
+    end += cell_size
+  }
+
+  prove end == @cells_start + cell_size * high
+  size = end - first
   @bytes.copy_items(@cells_start, @cells_start + size, first - @cells_start)
 
   // Free memory is kept at zero, so that heaps with the same contents are equal.
