@@ -9,15 +9,19 @@ None.
 3. The smallest of the tried layouts wins, and a tie is settled the same way every time.
 4. A heap never outgrows its capacity. If no layout fits, or an edit is refused, my heap is as it
    was.
-5. An edit changes only what I asked it to, however far away the link's new target is. A splice is
-   an edit.
+5. An edit changes only what I asked it to, however far away the link's new target is. Splices and
+   deletes are edits.
 6. A reference is for its own heap, and those that come from it by edits and collections. There, one
    from before a collection is refused, and none leads me to the wrong object. README.md gives the
-   limit for copies and loads, and splices don't make it worse.
+   limit for copies and loads, and splices and deletes don't make it worse.
 7. An object stays the same object, whatever its size. After any splices, the root, my references
    and every link that I didn't remove lead where they did.
 8. Every promise about packing holds for a spliced heap. Two heaps with the same root and the same
    objects in the same order pack to the same bytes, spliced or not.
+9. After a delete, neither the root nor any link leads to the deleted object, even in an object that
+   the root doesn't reach. Every other object keeps its data, its other links, their numbers and its
+   place in the current order.
+10. A heap saves, loads and packs after a delete as it does after any other edit.
 
 ## Other rules
 - A heap has one root. With none, a collection drops everything.
@@ -42,5 +46,14 @@ None.
   keeps its place.
 - A spliced heap saves and loads with the same objects, order and bytes used. A heap that's never
   spliced has the same image as it had before there were splices.
+- A delete is only refused for a stale object, so it succeeds in a full heap. It never collects, and
+  doesn't delete the objects that this one links to.
+- A reference to a deleted object is stale for good, whatever is added later. That follows from rule
+  6, and it's why a deleted object keeps one byte until the next collection.
+- A delete gives back the object's relay cell, and the cells of its links and of the links that led
+  to it. Each lowers the bytes used by four, and nothing raises them.
+- If I delete the object that I last added, with no splice, collection or load since, the bytes used
+  also fall by at least its data size plus one for each of its links. Any other object's room may
+  wait for the next collection.
 - An image has no checksum. That's for whatever stores it.
 - `load` refuses an image with bytes after its end, such as the rest of a flash page.
