@@ -15,8 +15,8 @@ import ./memory/stamps { Stamp, Stamps }
 // A heap's size in bytes, which is at most 65,535 because that's how far a link can reach.
 pub type Capacity = block.Capacity
 
-// Refers to an object until the next collection. Use it only with the heap that it came from, since
-// two heaps that began alike can't always tell their references apart.
+// Refers to an object until it's deleted, or until the next collection. Use it only with the heap
+// that it came from, since two heaps that began alike can't always tell their references apart.
 pub type Ref { address: Address, stamp: Stamp }
 
 pub Ref is Equal
@@ -27,7 +27,8 @@ pub Refusal is Shown {
   fn text(self) -> Text {
     match self {
       :full => "the heap has no room for this edit"
-      :stale_ref => "the reference is from before a collection, or from another heap"
+      :stale_ref =>
+        "the reference is to a deleted object, from before a collection or from another heap"
       :no_such_link => "the object has no link with that number"
       :outside_data => "the bytes don't lie within the object's data"
     }
@@ -102,7 +103,7 @@ pub fn TinyHeap.load(image: [u8], capacity: Capacity) -> TinyHeap fails BadImage
 pub fn TinyHeap.capacity(self) -> Capacity { @block.bytes.size }
 
 // Returns how many bytes are taken, including relay cells, objects that nothing reaches, and the
-// gaps that splices leave.
+// gaps that splices and deletes leave.
 pub fn TinyHeap.used(self) -> Size { @block.used() }
 
 // Returns how many relay cells there are, for links and for spliced objects. Each takes four bytes.
@@ -387,6 +388,10 @@ pub fn TinyHeap.splice_links(
     fail :full
   }
 }
+
+// Deletes an object, and empties the root and every link if they lead to it. The objects that it
+// links to stay. References to it are stale from now on.
+pub fn TinyHeap.delete(edit self, object: Ref) fails Refusal { @block.delete(@address_of(object)) }
 
 // Returns a new heap with just the objects that the root reaches, and no relay cells. This one is
 // left as it is.

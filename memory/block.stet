@@ -9,7 +9,7 @@
 // then leaves a stub, which is a zero byte that acts as a relayed link: its cell leads to the
 // contents. The root, links and references all still lead to the stub. A zero byte with no cell is
 // just the header of an empty object.
-part contents, image, lemmas, splice, splice_proofs
+part contents, delete, image, lemmas, splice, splice_proofs
 
 import ./header { Header }
 import ./link { Link }

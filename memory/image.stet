@@ -5,7 +5,8 @@
 //   2 bytes    the number of relay cells
 //   the rest   the objects and then the cells, as they are in memory
 //
-// A gap that a splice left is all zeros, so it loads as empty objects that nothing reaches.
+// A gap that a splice or a delete left is all zeros, so it loads as empty objects that nothing
+// reaches.
 //
 // There's no checksum, so a flipped bit can give a sound heap with other contents.
 part of block

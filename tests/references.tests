@@ -147,6 +147,61 @@ test "a copy's reference can't lead to moved contents, or to the gap that they l
   expect heap.data(other.add("b")) fails :stale_ref
 }
 
+test "a deleted object's reference doesn't lead to one that's added in its room" {
+  var heap = each(TinyHeap.new(100), two_macros(), two_macros().collect().heap)
+  text = each("", "XXXX", "X".repeat(40))
+  deleted = heap.add(text)
+  heap.delete(deleted)
+  added = heap.add(text, [none])
+
+  before = heap
+  expect heap.data(deleted) fails :stale_ref
+  expect heap.set_data(deleted, 0, []) fails :stale_ref
+  expect heap.splice_data(deleted, 0, 0, "!") fails :stale_ref
+  expect heap.link_count(deleted) fails :stale_ref
+  expect heap.link(deleted, 0) fails :stale_ref
+  expect heap.set_link(deleted, 0, none) fails :stale_ref
+  expect heap.set_link(added, 0, deleted) fails :stale_ref
+  expect heap.splice_links(deleted, 0, 0, [none]) fails :stale_ref
+  expect heap.splice_links(added, 0, 0, [deleted]) fails :stale_ref
+  expect heap.add([], [deleted]) fails :stale_ref
+  expect heap.set_root(deleted) fails :stale_ref
+  expect heap.delete(deleted) fails :stale_ref
+  expect heap.collect().moved(deleted) fails :stale_ref
+  expect heap == before
+}
+
+test "a deleted object's address isn't used again, whatever becomes of the object before it" {
+  var heap = TinyHeap.new(100)
+  earlier = heap.add("a macro")
+  deleted = heap.add("XXXX")
+  heap.delete(deleted)
+  match each("shorten", "lengthen", "delete") {
+    "shorten" => heap.splice_data(earlier, 0, 7)
+    "lengthen" => {
+      heap.splice_data(earlier, 0, 0, "longer")
+      heap.delete(earlier)
+    }
+    else => heap.delete(earlier)
+  }
+
+  // One-byte objects take every address that's left.
+  while heap.used() < heap.capacity() { _ = heap.add([]) }
+  expect heap.data(deleted) fails :stale_ref
+}
+
+test "two loads of an image that delete alike refuse each other's new objects" {
+  image = two_macros().image()
+  var one = TinyHeap.load(image, 100), other = TinyHeap.load(image, 100)
+  root = one.root() else panic("the root was saved")
+  one.delete(root)
+  other.delete(root)
+
+  x = one.add("XXXX")
+  y = other.add("YYYY")
+  expect one.delete(y) fails :stale_ref and other.delete(x) fails :stale_ref
+}
+
 // The last two tests show where the check stops, which is the limit that README.md gives.
 test "two loads of an image share its objects' references, and more if they first add the same" {
   image = two_macros().image()
