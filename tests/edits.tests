@@ -38,3 +38,29 @@ test "once every link is emptied, each spliced object holds at most one relay ce
 
   expect session.heap.relay_count() <= session.spliced.size
 }
+
+test "deletes agree with a plain list of objects, as it's edited, saved and collected" (seed: u32) {
+  var rng = random.new(seed), session = Session.new(each(60, 500, 4096))
+  for _ in 0..3 {
+    for _ in 0..3 {
+      for _ in 0..session.heap.capacity() / 40 + 5 {
+        session.edit_splice_or_delete_at_random(edit rng)
+      }
+
+      session.expect_agreement()
+    }
+
+    session.expect_to_load_back()
+    _ = session.collect()
+  }
+}
+
+test "deleting every object, in any order, gives every relay cell back" (seed: u32) {
+  var rng = random.new(seed), session = Session.new(each(500, 2000))
+  for _ in 0..session.heap.capacity() / 15 { session.edit_or_splice_at_random(edit rng) }
+  while not session.objects.is_empty() { session.delete(rng.below(session.objects.size)) }
+
+  session.expect_agreement()
+  session.expect_to_load_back()
+  expect session.heap.relay_count() == 0
+}

@@ -27,6 +27,16 @@ test "the largest heap agrees with the plain versions as it's spliced" {
   _ = session.collect()
 }
 
+test "the largest heap agrees with the plain versions as its objects are deleted" {
+  set_time_limit(120s)
+  var rng = random.new(each(0..3)), session = Session.new(largest)
+  while session.heap.used() < largest - 10 { session.edit_or_splice_at_random(edit rng) }
+  for _ in 0..1000 { session.edit_splice_or_delete_at_random(edit rng) }
+  session.expect_agreement()
+  session.expect_to_load_back()
+  _ = session.collect()
+}
+
 test "the largest crowded heaps agree with the plain collector" {
   set_time_limit(120s)
   var rng = random.new(each(0..8)), session = Session.new(largest)

@@ -16,6 +16,12 @@ pub data Session {
 
   // The object that was last added or lengthened, if there's been no other splice since.
   recording: Int? = none,
+
+  // The object that was last added, if there's been no splice or collection since.
+  last_added: Int? = none,
+
+  // The references to the objects that have been deleted.
+  deleted: List<Ref> = [],
 }
 
 pub fn Session.new(capacity: Capacity) -> Session { Session { heap: TinyHeap.new(capacity) } }
@@ -24,6 +30,7 @@ pub fn Session.add(edit self, data: [u8], links: [Int?]) {
   @refs.push(@heap.add(data, links.map(target => @ref_to(target))))
   @objects.push(Object { data, links })
   @recording = @objects.size - 1
+  @last_added = @objects.size - 1
 }
 
 pub fn Session.set_link(edit self, object: Int, slot: Int, target: Int?) {
@@ -60,6 +67,7 @@ fn Session.splice(
   @objects[object] = after
   @spliced.add(object)
   @recording = none
+  @last_added = none
   true
 }
 
@@ -91,6 +99,47 @@ pub fn Session.splice_links(edit self, object: Int, slot: Int, remove_count: Int
   ref = @refs[object]
   refs = targets.map(target => @ref_to(target))
   _ = @splice(object, after, room, (edit heap) => heap.splice_links(ref, slot, remove_count, refs))
+}
+
+pub fn Session.delete(edit self, object: Int) {
+  before = @heap
+  link_cells = @count_cells_of_links_touching(object)
+  @heap.delete(@refs[object])
+
+  // Only a spliced object can have a cell of its own.
+  cells = before.relay_count() - @heap.relay_count()
+  expect link_cells <= cells <= link_cells + Int(@spliced.has(object))
+  Object { data, links } = @objects.remove(object)
+  room = if @last_added == object { data.size + links.size } else { 0 }
+  expect @heap.used() <= before.used() - 4 * cells - room
+
+  @deleted.push(@refs.remove(object))
+  for edit other in @objects {
+    other.links = other.links.map(target => position_without(object, target))
+  }
+
+  @root = position_without(object, @root)
+  @recording = position_without(object, @recording)
+  @last_added = position_without(object, @last_added)
+  @spliced = Set.of(@spliced.filter_map(other => position_without(object, other)))
+}
+
+// Returns where an object is in the list once one has been removed, or none if it's that one.
+fn position_without(removed: Int, object: Int?) -> Int? {
+  position = try object
+  if position == removed { none } else { position - Int(position > removed) }
+}
+
+// Empties an object's links and those that lead to it, one by one in a copy of the heap.
+fn Session.count_cells_of_links_touching(self, object: Int) -> Int {
+  var heap = copy @heap
+  for i, source in @objects {
+    for slot, target in source.links {
+      if i == object or target == object { heap.set_link(@refs[i], slot, none) }
+    }
+  }
+
+  @heap.relay_count() - heap.relay_count()
 }
 
 fn Session.ref_to(self, object: Int?) -> Ref? { @refs[try object] }
@@ -145,6 +194,15 @@ pub fn Session.edit_or_splice_at_random(edit self, edit rng: random.Rng) {
   }
 }
 
+// A fifth of these are deletes, which favor the last objects, since their room can be used again.
+pub fn Session.edit_splice_or_delete_at_random(edit self, edit rng: random.Rng) {
+  if rng.chance(0.2) and @pick_target(edit rng) is some(object) {
+    @delete(if rng.chance(0.3) { @objects.size - 1 } else { object })
+  } else {
+    @edit_or_splice_at_random(edit rng)
+  }
+}
+
 // Half of the targets are recent, as they'd be in a structure that's being built.
 fn Session.pick_target(self, edit rng: random.Rng) -> Int? {
   if @objects.is_empty() or rng.chance(0.1) { return none }
@@ -179,6 +237,7 @@ pub fn Session.grow_until_full(edit self, edit rng: random.Rng) {
 pub fn Session.expect_agreement(self) {
   expect @heap.root() == @ref_to(@root) and @heap.used() <= @heap.capacity()
   expect Set.of(@refs).size == @refs.size
+  for ref in @deleted { expect @heap.data(ref) fails :stale_ref }
   for i, object in @objects {
     expect @heap.data(@refs[i]) == object.data and @heap.link_count(@refs[i]) == object.links.size
     for slot, target in object.links { expect @heap.link(@refs[i], slot) == @ref_to(target) }
@@ -235,9 +294,12 @@ pub fn Session.collect(edit self) -> Order? {
     expect packed.heap.data(old_ref) fails :stale_ref
   }
 
+  for ref in @deleted { expect packed.moved(ref) fails :stale_ref }
+
   @heap = packed.heap
   @spliced = Set()
   @recording = none
+  @last_added = none
   @refs = kept.filter_map(i => packed.moved(@refs[i]))
   @root = @root.map(root => new_position[root])
   @objects = kept.map(i => Object {
