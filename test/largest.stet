@@ -1,5 +1,5 @@
 // Collects the largest heap of each shape, and walks it beside the original. Then does the same
-// after the most splices that a heap can hold, and the largest.
+// after the most splices that a heap can hold, and the largest, and after the slowest deletes.
 import shortlinks { Ref, TinyHeap }
 import ../bench/shapes { Shape }
 
@@ -75,9 +75,41 @@ fn most_relayed_links() -> TinyHeap {
   heap
 }
 
+// Each cell that's given back moves all the kept ones below it, so this has thousands of both.
+fn most_cells_moved() -> TinyHeap {
+  var heap = TinyHeap.new(65_535)
+  root = heap.add([], List<Ref?>.filled(13_000, none))
+  _ = heap.add(List.filled(200, u8(0)))
+  kept = heap.add("kept")
+  deleted = heap.add("deleted")
+  for slot in 0..13_000 {
+    heap.set_link(root, slot, if slot < 6500 { kept } else { deleted })
+  }
+
+  heap.delete(deleted)
+  check(heap.relay_count() == 6500, "the emptied links give their cells back")
+  for slot in 0..13_000 {
+    check(heap.link(root, slot) == if slot < 6500 { kept } else { none }, "just those are emptied")
+  }
+
+  heap.set_root(root)
+  heap
+}
+
+// As many objects as a heap can hold, each of which a delete has to look at.
+fn most_objects_searched() -> TinyHeap {
+  var heap = TinyHeap.new(65_535)
+  objects = List.filled_by(65_535, _ => heap.add([]))
+  for object in objects.last_items(1000) { heap.delete(object) }
+  heap.set_root(objects[0])
+  heap
+}
+
 fn main() {
   for shape in Shape.all { collect_and_compare(shape.name, shapes.build(shape, 65_535)) }
   collect_and_compare("longest recording", longest_recording())
   collect_and_compare("most stubs", most_stubs())
   collect_and_compare("most relayed links", most_relayed_links())
+  collect_and_compare("most cells moved", most_cells_moved())
+  collect_and_compare("most objects searched", most_objects_searched())
 }
