@@ -9,7 +9,7 @@
 // then leaves a stub, which is a zero byte that acts as a relayed link: its cell leads to the
 // contents. The root, links and references all still lead to the stub. A zero byte with no cell is
 // just the header of an empty object.
-part contents, delete, image, lemmas, splice, splice_proofs
+part contents, delete, delete_proofs, image, lemmas, splice, splice_proofs
 
 import ./header { Header }
 import ./link { Link }
@@ -259,7 +259,7 @@ pub fn Block.set_link(edit self, object: Address, slot: Size, target: Address?) 
     @links_of(object) == before.links_of(object).with_item_at(slot, target)
   }
 
-  claim @data_of(object) == before.data_of(object) and @start_of(object) == before.start_of(object)
+  claim @keeps_body(before, object)
   claim every other: Address { other == object or @keeps(before, other) }
 
   at = @find_link(object, slot) else panic("the caller checked the slot")
@@ -275,6 +275,7 @@ fn Block.set_target(edit self, at: Address, target: Address?) -> Bool {
   claim result or identical(self, old self)
   claim result == (not (old self).needs_new_cell(at, target) or (old self).free() >= cell_size)
   claim if result { @leads_to(at) == target and @changes_one_link(old self, at) }
+  claim if target is none { @cells_start >= old @cells_start }
 
   width = link.width_of(@bytes[at])
   has_cell = link.load(@bytes, at) is :relayed

@@ -47,10 +47,15 @@ pub spec fn Block.reaches_in(self, object: Address, steps: Int) -> Bool {
 pub spec fn Block.keeps(self, before: Block, object: Address) -> Bool {
   @has_object(object) == before.has_object(object)
     and if @has_object(object) {
-      @start_of(object) == before.start_of(object)
-        and @data_of(object) == before.data_of(object)
-        and @links_of(object) == before.links_of(object)
+      @keeps_body(before, object) and @links_of(object) == before.links_of(object)
     }
+}
+
+// Whether the object takes the same bytes in both blocks, and has the same data.
+pub spec fn Block.keeps_body(self, before: Block, object: Address) -> Bool {
+  @start_of(object) == before.start_of(object)
+    and @end_of(object) == before.end_of(object)
+    and @data_of(object) == before.data_of(object)
 }
 
 // The root and every link are empty, or lead to an object.

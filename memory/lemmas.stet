@@ -215,7 +215,7 @@ proof fn link_was_set(before: Block, after: Block, object: Address, slot: Int) {
   require before.is_sound(), before.has_object(object), 0 <= slot < before.links_of(object).size
   require after.changes_one_link(before, at), before.is_target(after.leads_to(at))
 
-  claim after.start_of(object) == start and after.data_of(object) == before.data_of(object)
+  claim after.keeps_body(before, object) and has_same_shape(before.bytes, after.bytes, start)
   claim after.links_of(object) == before.links_of(object).with_item_at(slot, after.leads_to(at))
   claim after.is_sound() and every other: Address { other == object or after.keeps(before, other) }
 
