@@ -117,7 +117,7 @@ pub fn TinyHeap.set_root(edit self, object: Ref?) fails Refusal {
   claim if fails { fails :stale_ref and identical(self, old self) }
   claim if succeeds { @root() == object }
   claim every other: Ref { @keeps(old self, other) }
-  claim @keeps_recording(old self)
+  claim @keeps_recording(old self) and every other: Ref { @keeps_last(old self, other) }
   claim never allocates
   claim never panics
 
@@ -135,6 +135,7 @@ pub fn TinyHeap.add(edit self, data: [u8], links: [Ref?] = []) -> Ref fails Refu
   claim if succeeds { @has(result) and not before.has(result) }
   claim if succeeds { @data_of(result) == data and @links_of(result) == links }
   claim if succeeds and links.is_empty() { @is_recording(result) }
+  claim if succeeds { @is_last(result) }
 
   // Nothing else changes.
   claim @root() == before.root()
@@ -191,7 +192,7 @@ pub fn TinyHeap.set_data(edit self, object: Ref, offset: Int, data: [u8]) fails 
   }
 
   claim @root() == before.root() and every other: Ref { other == object or @keeps(before, other) }
-  claim @keeps_recording(before)
+  claim @keeps_recording(before) and every other: Ref { @keeps_last(before, other) }
   claim never allocates
   claim never panics
 
@@ -315,7 +316,7 @@ pub fn TinyHeap.set_link(edit self, object: Ref, slot: Int, target: Ref?) fails 
   // Nothing else changes.
   claim if succeeds { @has(object) and @data_of(object) == before.data_of(object) }
   claim @root() == before.root() and every other: Ref { other == object or @keeps(before, other) }
-  claim @keeps_recording(before)
+  claim @keeps_recording(before) and every other: Ref { @keeps_last(before, other) }
   claim never allocates
   claim never panics
 
@@ -391,7 +392,46 @@ pub fn TinyHeap.splice_links(
 
 // Deletes an object, and empties the root and every link if they lead to it. The objects that it
 // links to stay. References to it are stale from now on.
-pub fn TinyHeap.delete(edit self, object: Ref) fails Refusal { @block.delete(@address_of(object)) }
+pub fn TinyHeap.delete(edit self, object: Ref) fails Refusal {
+  spec before = old self
+  spec room = if before.is_last(object) {
+    before.data_of(object).size + before.links_of(object).size
+  } else {
+    0
+  }
+
+  claim if before.has(object) { succeeds } else { fails :stale_ref and identical(self, before) }
+
+  // It's gone, and nothing leads to it.
+  claim not @has(object) and @root() != object
+  claim every other: Ref {
+    if @has(other) { not @links_of(other).has(object) }
+  }
+
+  // Nothing else changes.
+  claim @root() == if before.root() == object { none } else { before.root() }
+  claim if succeeds {
+    every other: Ref {
+      other == object or @keeps_all_but_links_to(object, before, other)
+    }
+  }
+
+  // Each cell that's given back frees four bytes, and the last object's room is free at once.
+  claim @relay_count() <= before.relay_count()
+  claim @used() <= before.used() - 4 * (before.relay_count() - @relay_count()) - room
+  claim every other: Ref { other == object or @keeps_last(before, other) }
+  claim every other: Ref {
+    if other != object and before.is_recording(other) { @is_recording(other) }
+  }
+
+  claim never allocates
+  claim never panics
+  claim terminates
+
+  address = @address_of(object)
+  proof @block.object_is_inside(address)
+  @block.delete(address)
+}
 
 // Returns a new heap with just the objects that the root reaches, and no relay cells. This one is
 // left as it is.

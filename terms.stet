@@ -24,6 +24,16 @@ spec fn TinyHeap.keeps(self, before: TinyHeap, object: Ref) -> Bool {
     }
 }
 
+// The same, but for its links to the deleted object, which are empty.
+spec fn TinyHeap.keeps_all_but_links_to(self, deleted: Ref, before: TinyHeap, object: Ref) -> Bool {
+  @has(object) == before.has(object)
+    and if @has(object) {
+      @data_of(object) == before.data_of(object)
+        and @links_of(object)
+          == before.links_of(object).map(target => if target == deleted { none } else { target })
+    }
+}
+
 // Whether this many items, from this one on, are all in a list of this size.
 spec fn is_range(start: Int, count: Int, size: Int) -> Bool {
   start >= 0 and count >= 0 and start + count <= size
@@ -38,6 +48,15 @@ spec fn TinyHeap.keeps_recording(self, before: TinyHeap) -> Bool {
   every object: Ref {
     if before.is_recording(object) { @is_recording(object) }
   }
+}
+
+// Whether the object's room is free as soon as it's deleted.
+spec fn TinyHeap.is_last(self, object: Ref) -> Bool {
+  @has(object) and @block.is_last(object.address)
+}
+
+spec fn TinyHeap.keeps_last(self, before: TinyHeap, object: Ref) -> Bool {
+  if before.is_last(object) { @is_last(object) }
 }
 
 spec fn Packed.knows(self, object: Ref) -> Bool {

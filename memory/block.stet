@@ -153,7 +153,7 @@ pub fn Block.add(
   claim if result is some(object) {
     object == before.objects_end
       and @start_of(object) == object
-      and @objects_end == planned_end
+      and @end_of(object) == @objects_end == planned_end
       and not before.has_object(object)
       and @has_object(object)
       and @data_of(object) == data
@@ -230,6 +230,7 @@ pub fn Block.set_data(edit self, object: Address, offset: Size, data: [u8]) {
   claim @data_of(object) == old_data[..offset] + data + old_data[offset + data.size..]
   claim @links_of(object) == before.links_of(object)
     and @start_of(object) == before.start_of(object)
+    and @end_of(object) == before.end_of(object)
   claim every other: Address { other == object or @keeps(before, other) }
 
   start = @parts(object).data_start + offset
