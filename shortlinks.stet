@@ -54,6 +54,9 @@ pub type TinyHeap { block: Block, stamps: Stamps }
     @stamps.generation == old @stamps.generation and @capacity() == (old self).capacity()
   }
 
+  // No edit puts an object where a deleted one's references would find it.
+  claim every pub method { @block.keeps_retired((old self).block) }
+
 pub TinyHeap is Equal
 
 // The orders that a collection tries: current, depth_first, breadth_first and centered.
@@ -407,6 +410,9 @@ pub fn TinyHeap.delete(edit self, object: Ref) fails Refusal {
   claim every other: Ref {
     if @has(other) { not @links_of(other).has(object) }
   }
+
+  // Every edit keeps its address retired, so the reference is refused from now on.
+  claim if succeeds { @block.is_retired(object.address) }
 
   // Nothing else changes.
   claim @root() == if before.root() == object { none } else { before.root() }

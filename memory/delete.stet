@@ -10,6 +10,7 @@ pub fn Block.delete(edit self, object: Address) {
 
   proved require @is_sound() and @has_object(object)
   claim @is_sound() and @bytes.size == before.bytes.size and not @has_object(object)
+  claim @is_retired(object) and @keeps_retired(before)
   claim @root == if before.root == object { none } else { before.root }
   claim every other: Address {
     if other != object {

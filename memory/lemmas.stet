@@ -170,6 +170,7 @@ proof fn others_are_kept(before: Block, after: Block, object: Address) {
   }
 
   claim after.is_sound() and every other: Address { other == object or after.keeps(before, other) }
+  claim after.keeps_retired(before)
 
   prove every other: Address {
     if other != object and before.has_object(other) {

@@ -39,7 +39,7 @@ pub fn Block.splice<Target>(
   proved require every n, to in addresses { to == address_of(targets[n]) and @is_target(to) }
 
   claim @is_sound() and @root == before.root and @starts == before.starts
-  claim @bytes.size == before.bytes.size
+  claim @bytes.size == before.bytes.size and @keeps_retired(before)
   claim result or identical(self, before)
   claim if result {
     @data_of(object) == new_data and @links_of(object) == new_links
