@@ -56,7 +56,6 @@ proof fn object_was_erased(before: Block, after: Block, object: Address) {
     }
   } by {
     prove not before.covers(object, other) and not before.covers(object, before.start_of(other))
-    prove not before.covers(other, object) and not before.covers(other, start)
     object_is_kept(before, after, other)
   }
 
