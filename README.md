@@ -35,6 +35,7 @@ demo/main.stet is a longer program, which also shows a relay cell and a restore.
 | `splice_data(object, offset, remove_count, bytes)` | Removes some of its data, and inserts other bytes in their place. |
 | `link_count(object)`, `link(object, slot)`, `set_link(object, slot, target)` | Read and set its links. Finding one steps over those before it. |
 | `splice_links(object, slot, remove_count, targets)` | Removes some of its links, and inserts others in their place. Later links are renumbered. A target may be `none`, or the object itself. |
+| `delete(object)` | Deletes an object, and empties every link that leads to it. If it's the root, the heap then has none. |
 | `used()`, `capacity()`, `relay_count()` | Say how full the heap is. |
 | `collect()` | Returns the packed `heap`, the `bytes_saved` and the `order` that won. It fails with `NoRoom` if no layout fits the capacity, and never changes the original. |
 | `packed.moved(object)` | Turns a `Ref` from before the collection into a new one, or `none` if its object was garbage. |
@@ -51,6 +52,8 @@ A spliced object stays the same object, so your references, the root and every l
 | does anything else | 9 bytes, plus the new data's size, plus 3 for each link that the object then has |
 
 So recording a macro key by key wastes nothing, but each splice of an object that has links can leave a whole old copy until the next collection. Insert many links in one call.
+
+A delete succeeds even in a full heap. It renumbers no link, and leaves the objects that this one links to for a collection to drop. References to the deleted object fail with `:stale_ref` from then on. You get back its relay cell, and the cells of its links and of those that led to it. If it's the object that you last added, and there's been no splice, collection or load since, all but one byte of its room is free at once. Any other object's room may wait for the next collection.
 
 Use a `Ref` only with the heap that it came from, or one that comes from that by edits and collections, and **drop your references when you go back to a copy or load an image**. One from before a collection fails with `:stale_ref` in the packed heap, and an unrelated heap refuses it too, by a 64-bit hash. But two new heaps, two copies, or two loads of one image can accept each other's references, and **may find the wrong object** by them:
 - They share the references to the objects that they began with.
@@ -69,6 +72,8 @@ An object is a header, its data and its links. The header is one byte for up to 
 
 An object with no links is spliced where it is, if it's the last one or it's being shortened. Any other change of size, or splice of links, writes the object's contents after all the others. It keeps its address, and one relay cell leads from there to the contents. Its links are rewritten to reach their targets, and give their own cells back. The gap that a splice leaves is zeroed, and counts in `used()` until the next collection. In an image it reads as empty objects that nothing reaches.
 
+A deleted object leaves the same kind of gap. If it was the last, the gap is just one byte, which keeps the next object from getting its address, and so its references. An emptied link keeps its width until the next collection.
+
 The orders are `current`, `depth_first`, `breadth_first` and `centered`, which puts each object in the middle of its children. In a tie the earliest of those wins, so collecting twice gives the same bytes as collecting once. Widening can outweigh the relay cells that it replaces, and then `bytes_saved` is negative. A heap with no relay cells never grows.
 
 The exact formats are at the top of each file in memory/.
@@ -83,6 +88,8 @@ These are the best times of one collection on one x86-64 core, from bench/main.s
 | Built so that each pass widens just one link | 2.4 ms | 840 ms |
 
 The worst case is quadratic in the number of links. The last row is the slowest shape that we've built, and isn't a limit.
+
+A delete reads every link in the heap. With those shapes it takes 10 to 30 µs at 4 KB, and up to 0.5 ms at 64 KB. The slowest that we've built gives back half of 13,000 relay cells, in 4 ms.
 
 Beyond its capacity, a heap keeps one bit for each byte, to mark where objects start. A collection isn't done in place. It allocates the new heap, an image of the old one to hash, and working tables of two bytes and a bit for each byte of the old one, about 40 for each reachable object and 16 for each link.
 
@@ -100,6 +107,8 @@ These hold for every heap that the package can make, at any capacity. The claims
 - An edit that's refused says why, and leaves the heap as it was. `set_link` refuses a valid one only if it needs a new relay cell and there's no room, so even in a full heap a link can be emptied. `add` refuses one only if the object wouldn't fit with the widest header and links.
 - `splice_data` and `splice_links` remove and insert just what's asked for. The object keeps the rest of its contents, and the root, every reference and every other link lead where they did.
 - A refused splice gives the first of these that applies: a stale object, a range that's outside the object, a stale target, a full heap. A splice needs and takes no more room than the table above says, and adds at most one relay cell.
+- `delete` refuses only a stale object. Afterward neither the root nor any link leads to the object, and every other object keeps its data, its references and its other links, with their numbers. The deleted object's references stay refused, whatever edits and collections follow.
+- A delete never raises `used()` or `relay_count()`, and frees four bytes for each cell that it gives back. If the object was the last added, with no splice, collection or load since, it also frees at least its data size plus a byte for each of its links.
 - No two objects overlap, and the root and every link are empty or lead to an object. Reading and editing refuse a reference to a place where no object starts.
 - Editing or reading objects never allocates.
 
@@ -114,10 +123,11 @@ The proofs assume that memory doesn't run out, and that Stet's standard library 
 ## What's only tested
 - That a spliced object keeps its place in the current order, so that a heap packs to the same bytes whether it was spliced or not.
 - That an object holds at most one relay cell besides its links', however often it's spliced, and that a removed link gives its cell back.
+- Which cells a delete gives back, and that the other objects keep their places in the current order.
 - The sequence of objects in each order, that collecting twice gives the same bytes as collecting once, and that a heap with no relay cells never grows.
 - `load` accepts every image that a heap saves, and gives back the same objects, order and bytes used. Which problem it reports in a bad one.
 - The exact bytes of the formats.
-- Just when a nearly full heap refuses to add an object, how `used()` and `relay_count()` change with edits other than splices, and the size that `NoRoom` reports.
+- Just when a nearly full heap refuses to add an object, how `used()` and `relay_count()` change with edits other than splices and deletes, and the size that `NoRoom` reports.
 - A reference from some other heap is refused, as far as is said above. That includes one from before a save and a load.
 
-Random edits and splices are compared with a plain list of objects, and packed heaps with a plain collector's, byte for byte, at capacities from 60 to 65,535 bytes. test/largest.stet packs six shapes of heap at the largest capacity, and three more that are built by splices.
+Random edits, splices and deletes are compared with a plain list of objects, and packed heaps with a plain collector's, byte for byte, at capacities from 60 to 65,535 bytes. test/largest.stet packs six shapes of heap at the largest capacity, three more that are built by splices, and two by deletes.
