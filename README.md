@@ -47,15 +47,15 @@ A spliced object stays the same object, so your references, the root and every l
 
 | A splice that | Needs and takes at most |
 |-|-|
-| removes and inserts nothing, keeps the data's size, or shortens an object with no links | nothing |
+| removes and inserts nothing, replaces data with as many bytes, or shortens the data of an object with no links | nothing |
 | lengthens the data of the object that you last added or lengthened, if it has no links and there's been no other splice, collection or load since | the bytes that it gains, header included |
-| does anything else | 9 bytes, plus the new data's size, plus 3 for each link that the object then has |
+| does anything else, even replacing or removing one link | 9 bytes, plus the new data's size, plus 3 for each link that the object then has |
 
 So recording a macro key by key wastes nothing, but each splice of an object that has links can leave a whole old copy until the next collection. Insert many links in one call.
 
 A delete succeeds even in a full heap. It renumbers no link, and leaves the objects that this one links to for a collection to drop. References to the deleted object fail with `:stale_ref` from then on. You get back its relay cell, and the cells of its links and of those that led to it. If it's the object that you last added, and there's been no splice, collection or load since, all but one byte of its room is free at once. Any other object's room may wait for the next collection.
 
-Use a `Ref` only with the heap that it came from, or one that comes from that by edits and collections, and **drop your references when you go back to a copy or load an image**. One from before a collection fails with `:stale_ref` in the packed heap, and an unrelated heap refuses it too, by a 64-bit hash. But two new heaps, two copies, or two loads of one image can accept each other's references, and **may find the wrong object** by them:
+Use a `Ref` only with the heap that it came from, or one that comes from that by edits and collections, and **drop your references when you go back to a copy or load an image**. One from before a collection fails with `:stale_ref` in the packed heap, and an unrelated heap refuses it too, by a 64-bit hash. But two new heaps, two copies, two collections of one heap or two loads of one image can accept each other's references, and **may find the wrong object** by them:
 - They share the references to the objects that they began with.
 - They share those to later objects too, if the first object that each added (since it was made, loaded or packed) was the same when it was added. That's always so for a copy that's made after an `add`.
 
@@ -94,17 +94,18 @@ A delete reads every link in the heap. With those shapes it takes 10 to 30 µs a
 Beyond its capacity, a heap keeps one bit for each byte, to mark where objects start. A collection isn't done in place. It allocates the new heap, an image of the old one to hash, and working tables of two bytes and a bit for each byte of the old one, about 40 for each reachable object and 16 for each link.
 
 ## What's proved
-These hold for every heap that the package can make, at any capacity. The claims are in shortlinks.stet.
+These hold for every heap that the package can make. The claims are in shortlinks.stet, and the next section says where they stop.
 
 **Collecting**
 - Just the objects that the root reaches are kept, each once and with the same data. The root and every link reach the same object as before, and `moved` finds it.
-- No layout in any of the four orders is smaller than the packed heap, whatever widths it gives its links, and none in an earlier order is as small. A collection fails only if no such layout fits. Each order lists every reachable object once, but that it's the order that its name says is only tested.
+- The packed heap is the smallest layout that any of the four orders allows, and a tie goes to the earliest order. A collection fails only if none of them fits.
 - A packed heap has no relay cells and the same capacity, and `bytes_saved` is the fall in `used()`.
-- A packed heap refuses every reference that the heap before it accepted, and so do the heaps that come from it by edits and collections. `moved` accepts just the references that the heap accepted when it was collected.
+- A reference from before a collection is refused in the packed heap, whatever edits and collections follow. `moved` accepts just the references that were valid when the heap was collected.
 
 **Editing**
 - `add`, `set_data`, `set_link` and `set_root` make the change that's asked for, with or without a relay cell, and every other object, link and reference stays as it was. No edit changes the capacity.
-- An edit that's refused says why, and leaves the heap as it was. `set_link` refuses a valid one only if it needs a new relay cell and there's no room, so even in a full heap a link can be emptied. `add` refuses one only if the object wouldn't fit with the widest header and links.
+- An edit that's refused says why, and leaves the heap as it was.
+- `set_link` fails with `:full` only if it needs a new relay cell and there's no room for one, so a link can always be emptied. `add` always has room if 5 bytes are free, plus the data's size, plus 3 for each link.
 - `splice_data` and `splice_links` remove and insert just what's asked for. The object keeps the rest of its contents, and the root, every reference and every other link lead where they did.
 - A refused splice gives the first of these that applies: a stale object, a range that's outside the object, a stale target, a full heap. A splice needs and takes no more room than the table above says, and adds at most one relay cell.
 - `delete` refuses only a stale object. Afterward neither the root nor any link leads to the object, and every other object keeps its data, its references and its other links, with their numbers. The deleted object's references stay refused, whatever edits and collections follow.
@@ -113,21 +114,22 @@ These hold for every heap that the package can make, at any capacity. The claims
 - Editing or reading objects never allocates.
 
 **Loading**
-- Whatever `load` accepts is a heap that all of this holds for, and it saves as the same bytes.
+- If `load` accepts an image, all of the above holds for the loaded heap, and it saves as the same bytes.
 - A link or a header reads back as it was written, and writing it changes no other byte.
 
-No input can make `load`, `moved`, an edit or a read of an object panic. A collection always ends, and can only panic if it's the 2^63rd in a row.
+No image can make `load` panic, and no input can make `moved`, an edit or a read of an object panic. A collection always ends, and can only panic if it's the 2^63rd in a row. But passing `new` or `load` a capacity outside 0 to 65,535 does panic, so use 65,535 for a 64 KB heap.
 
 The proofs assume that memory doesn't run out, and that Stet's standard library does what it claims.
 
 ## What's only tested
+- That a saved heap loads back, with the same objects, order and bytes used.
+- Which problem `load` reports in a bad image.
 - That a spliced object keeps its place in the current order, so that a heap packs to the same bytes whether it was spliced or not.
 - That an object holds at most one relay cell besides its links', however often it's spliced, and that a removed link gives its cell back.
 - Which cells a delete gives back, and that the other objects keep their places in the current order.
-- The sequence of objects in each order, that collecting twice gives the same bytes as collecting once, and that a heap with no relay cells never grows.
-- `load` accepts every image that a heap saves, and gives back the same objects, order and bytes used. Which problem it reports in a bad one.
+- That each order arranges the objects as its name says, that collecting twice gives the same bytes as collecting once, and that a heap with no relay cells never grows.
 - The exact bytes of the formats.
 - Just when a nearly full heap refuses to add an object, how `used()` and `relay_count()` change with edits other than splices and deletes, and the size that `NoRoom` reports.
-- A reference from some other heap is refused, as far as is said above. That includes one from before a save and a load.
+- That a reference from another heap, or from before a save and a load, is refused, apart from the cases above where it may find the wrong object.
 
 Random edits, splices and deletes are compared with a plain list of objects, and packed heaps with a plain collector's, byte for byte, at capacities from 60 to 65,535 bytes. test/largest.stet packs six shapes of heap at the largest capacity, three more that are built by splices, and two by deletes.
