@@ -21,3 +21,67 @@ readme_code 1 > src/main.stet
 stet release
 out/main > "$work/printed"
 printf 'saved 266 bytes\nhello, world\n' | diff - "$work/printed"
+
+# Every call in the README's table.
+cat > src/main.stet <<'END'
+import keyboard/shortlinks { TinyHeap }
+
+fn main() {
+  var heap = TinyHeap.new(4096)
+  layer = heap.add("base", [none, none])
+  heap.set_root(layer)
+  unwanted = heap.add("x".repeat(200))
+  macro = heap.add("hello")
+  heap.set_link(layer, 1, macro)
+  heap.set_data(macro, 0, "H")
+  heap.splice_data(macro, 5, 0, "!")
+  heap.splice_links(layer, 0, 1)
+  heap.delete(unwanted)
+  Console.print("{heap.used()} of {heap.capacity()} bytes, {heap.relay_count()} cells")
+
+  packed = heap.collect()
+  Console.print("{packed.bytes_saved} saved, {packed.moved(layer) == packed.heap.root()}")
+
+  loaded = TinyHeap.load(packed.heap.image(), 100)
+  root = loaded.root() else return
+  first = loaded.link(root, 0) else return
+  Console.print("{loaded.link_count(root)} link, to {loaded.data(first).utf8_lossy()}")
+}
+END
+stet release
+stet build
+out/main > "$work/printed"
+tmp/main | diff - "$work/printed"
+grep -x '1 link, to Hello!' "$work/printed"
+
+# What's proved depends on what a program calls, so each call is released without the others too.
+while read -r call; do
+  echo "Releasing just $call"
+  cat > src/main.stet <<END
+import keyboard/shortlinks { TinyHeap }
+
+fn try_call(edit heap: TinyHeap) {
+  object = heap.root() else return
+  heap.set_root(object)
+  $call
+}
+
+fn main() {
+  var heap = TinyHeap.new(100)
+  try_call(edit heap)
+}
+END
+  stet release < /dev/null
+done <<'END'
+_ = heap.add("a", [object])
+_ = heap.data(object)
+heap.set_data(object, 0, "a")
+heap.splice_data(object, 0, 1, "ab")
+_ = heap.link_count(object)
+_ = heap.link(object, 0)
+heap.set_link(object, 0, object)
+heap.splice_links(object, 0, 1, [object])
+heap.delete(object)
+_ = heap.collect().moved(object)
+heap = TinyHeap.load(heap.image(), 100)
+END
