@@ -22,6 +22,8 @@ None.
    the root doesn't reach. Every other object keeps its data, its other links, their numbers and its
    place in the current order.
 10. A heap saves, loads and packs after a delete as it does after any other edit.
+11. A program that imports the package as README.md says can be released, whichever calls it makes,
+    with no edit to its copy of the package and without trusting it.
 
 ## Other rules
 - A heap has one root. With none, a collection drops everything.

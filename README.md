@@ -122,6 +122,7 @@ No image can make `load` panic, and no input can make `moved`, an edit or a read
 The proofs assume that memory doesn't run out, and that Stet's standard library does what it claims.
 
 ## What's only tested
+- That a program which imports the package can be released. Its release proves the package's claims again, as far as it relies on them. test/release.sh releases this page's code and a program that makes every call, and tries the calls apart too.
 - That a saved heap loads back, with the same objects, order and bytes used.
 - Which problem `load` reports in a bad image.
 - That a spliced object keeps its place in the current order, so that a heap packs to the same bytes whether it was spliced or not.

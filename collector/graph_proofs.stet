@@ -183,6 +183,7 @@ proof fn objects_fit(graph: Graph, heap: Block) {
 }
 
 proof fn objects_fit_below(objects: [Object], end: Int) {
+  require objects.size <= Size.max_items()
   require end >= 0, every object in objects { object.address + object.narrow_size() <= end }
   require every i in 0..objects.size {
     every j in 0..objects.size {

@@ -110,6 +110,11 @@ proof fn totals_ignore_the_order(lineup: Lineup) {
     == graph.objects.map(object => Int(object.body_size))
   prove lineup.links_before(count) == ids.sum(id => graph.links_of(id).size)
   prove lineup.bodies_before(count) == ids.sum(id => body_size(graph, id))
+
+  // An importer's search doesn't go far enough to find this by itself.
+  prove graph.objects.sum(object => object.narrow_size())
+    == graph.objects.sum(object => Int(object.body_size))
+      + graph.objects.sum(object => Int(object.link_count))
 }
 
 proof fn link_has_an_owner(lineup: Lineup, turns: Int, n: Int) {

@@ -20,7 +20,8 @@ spec fn are_placed_or_stacked(targets: [Id], is_placed: [Bool], stack: [Id]) -> 
 
 // Once the stack is empty, an object has been placed because its parent has.
 proof fn is_reached(graph: Graph, is_placed: [Bool], id: Int) {
-  require graph.is_valid(), is_placed.size == graph.objects.size, 0 <= id < is_placed.size
+  require 0 <= id < is_placed.size, every child in 1..is_placed.size { graph.has_parent(child) }
+  require is_placed.size < no_object
   require is_placed[0],
     every parent in 0..is_placed.size {
       if is_placed[parent] { are_placed_or_stacked(graph.links_of(parent), is_placed, []) }

@@ -117,9 +117,11 @@ pub spec fn Block.needs_new_cell(self, at: Int, target: Address?) -> Bool {
     and link_at(@bytes, at) is not :relayed
 }
 
+// This and link_at give the code just the bytes that it reads. A proof's list may be longer than
+// code can take, and a program that imports the package has to prove that it isn't.
 spec fn header_at(bytes: [u8], object: Address) -> Header {
   if data_address(bytes, object) > bytes.size { return Header { link_count: 0, data_size: 0 } }
-  header.load(bytes, object)
+  header.load(bytes[object..data_address(bytes, object)], 0)
 }
 
 spec fn data_address(bytes: [u8], object: Address) -> Int {
@@ -160,7 +162,8 @@ pub spec fn planned_address(first: Int, targets: [Address?], slot: Int) -> Int {
 spec fn width_at(bytes: [u8], at: Int) -> Int { link.width_of(bytes.get(at) else 0) }
 
 spec fn link_at(bytes: [u8], at: Int) -> Link {
-  if 0 <= at and at + width_at(bytes, at) <= bytes.size { link.load(bytes, at) } else { :empty }
+  end = at + width_at(bytes, at)
+  if 0 <= at and end <= bytes.size { link.load(bytes[at..end], 0) } else { :empty }
 }
 
 spec data Cell { link: Address, target: Address }

@@ -295,6 +295,7 @@ proof fn object_was_scanned(
 ) {
   spec end = end_address(objects, object)
 
+  require starts.size == old_starts.size <= Size.max_items()
   require end <= objects.size, adds_links(objects, object, old_links, links)
   require every other: Address {
     is_marked(starts, other) == (other == object or is_marked(old_starts, other))
@@ -310,6 +311,7 @@ proof fn object_was_scanned(
 }
 
 proof fn checked_block_is_sound(block: Block, objects: [u8], scanned: [u64], links: [Size]) {
+  require scanned.size == block.starts.size
   require block.bytes[..block.objects_end] == objects, block.has_sorted_cells()
   require block.bytes.size <= block.starts.size * 64 <= 65_536, block.is_target(block.root)
   require are_apart(objects, scanned, objects.size), lists_every_link(objects, scanned, links)
@@ -355,6 +357,18 @@ proof fn checked_block_is_sound(block: Block, objects: [u8], scanned: [u64], lin
   }
 
   prove block.is_well_formed()
+
+  // An importer's search doesn't go far enough to find this by itself.
+  prove every object: Address {
+    if block.has_object(object) {
+      every target in block.links_of(object) { block.is_target(target) }
+    }
+  } by {
+    prove every slot in 0..block.links_of(object).size {
+      block.links_of(object)[slot]
+        == block.leads_to(link_address(objects, block.start_of(object), slot))
+    }
+  }
 }
 
 pub proof fn planned_addresses_rise(first: Int, targets: [Address?], slot: Int, later: Int) {
