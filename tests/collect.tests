@@ -1,3 +1,4 @@
+import codec
 import random
 import shortlinks { Capacity, NoRoom, Order, Ref, TinyHeap }
 import ./session { Session }
@@ -65,6 +66,25 @@ test "a copy's reference that the heap refuses isn't mistaken for its garbage" {
 
   expect heap.data(foreign) fails :stale_ref
   expect heap.collect().moved(foreign) fails :stale_ref
+}
+
+test "an edit that's retried after a collection can't empty a key" {
+  var heap = TinyHeap.new(256)
+  root = heap.add("r", [heap.add("old")])
+  heap.set_root(root)
+  _ = heap.add("g".repeat(238))
+  macro = heap.add("new")
+  expect heap.set_link(root, 0, macro) fails :full
+
+  packed = heap.collect()
+  heap = copy packed.heap
+  new_root = heap.root() else panic("the root was kept")
+  expect packed.moved(root) == new_root
+  expect heap.set_link(new_root, 0, packed.moved(macro)) fails _
+  expect heap.data(heap.link(new_root, 0) else panic("the key was emptied")) == "old".bytes
+
+  heap.set_link(new_root, 0, heap.add("new"))
+  expect codec.hex(heap.collect().heap.image()) == "000000070000217278036e6577"
 }
 
 test "every link reaches the same object, through rounds of edits and collections" (seed: u32) {
