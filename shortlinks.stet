@@ -553,6 +553,24 @@ pub fn Packed.moved(self, object: Ref) -> Ref? fails Refusal {
   Ref { address, stamp: @new_stamps.at(address) }
 }
 
+// Moving a reference gives the same object, and is only refused if the root didn't reach one by it.
+pub proof fn moving_keeps_the_object(heap: TinyHeap, object: Ref) {
+  claim if heap.collect() returns packed {
+    if packed.moved(object) returns moved {
+      moved is some(same)
+        and heap.has(object)
+        and packed.heap.has(same)
+        and packed.heap.data_of(same) == heap.data_of(object)
+    }
+  }
+
+  claim if heap.collect() returns packed {
+    if packed.moved(object) fails _ {
+      not (heap.has(object) and heap.block.reaches(object.address))
+    }
+  }
+}
+
 fn TinyHeap.ref_to(self, address: Address) -> Ref { Ref { address, stamp: @stamps.at(address) } }
 
 fn TinyHeap.address_of(self, object: Ref) -> Address fails Refusal {
