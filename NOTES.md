@@ -24,6 +24,7 @@ None.
 10. A heap saves, loads and packs after a delete as it does after any other edit.
 11. A program that imports the package as README.md says can be released, whichever calls it makes,
     with no edit to its copy of the package and without trusting it.
+12. Moving a reference gives me the same object, or is refused. It never gives none.
 
 ## Other rules
 - A heap has one root. With none, a collection drops everything.

@@ -38,10 +38,26 @@ demo/main.stet is a longer program, which also shows a relay cell and a restore.
 | `delete(object)` | Deletes an object, and empties every link that leads to it. If it's the root, the heap then has none. |
 | `used()`, `capacity()`, `relay_count()` | Say how full the heap is. |
 | `collect()` | Returns the packed `heap`, the `bytes_saved` and the `order` that won. It fails with `NoRoom` if no layout fits the capacity, and never changes the original. |
-| `packed.moved(object)` | Turns a `Ref` from before the collection into a new one, or `none` if its object was garbage. |
+| `packed.moved(object)` | Turns a `Ref` from before the collection into a new one for the same object. It fails with `:dropped` if the root didn't reach that object, and with `:stale_ref` if the collected heap would have refused the reference. |
 | `image()`, `TinyHeap.load(image, capacity)` | Turn a heap into bytes to save, and back. `load` refuses an unsound image, but there's no checksum, so most damage goes unnoticed unless you keep your own. |
 
-An edit that has no room fails with `:full`, and nothing is collected unless you ask.
+An edit that has no room fails with `:full`, and nothing is collected unless you ask. To retry it, collect, move your references, and **add again any object that wasn't linked yet**, since the collection drops it.
+
+```stet
+import keyboard/shortlinks { Ref, TinyHeap }
+
+// Sets a key to a new macro. That may collect, so it also moves the reference to the layer.
+fn set_key(edit heap: TinyHeap, edit layer: Ref, key: Int, text: Str) {
+  heap.set_link(layer, key, heap.add(text)) catch :full {
+    packed = heap.collect()
+    layer = packed.moved(layer)
+    heap = packed.heap
+
+    // Moving the first macro would fail with :dropped. If this fails too, the key is as it was.
+    heap.set_link(layer, key, heap.add(text))
+  }
+}
+```
 
 A spliced object stays the same object, so your references, the root and every link to it lead to its new contents. A splice may remove or insert nothing, and may start at the end, to append. The room that it needs doesn't depend on how many links lead to the object:
 
@@ -100,7 +116,8 @@ These hold for every heap that the package can make. The claims are in shortlink
 - Just the objects that the root reaches are kept, each once and with the same data. The root and every link reach the same object as before, and `moved` finds it.
 - The packed heap is the smallest layout that any of the four orders allows, and a tie goes to the earliest order. A collection fails only if none of them fits.
 - A packed heap has no relay cells and the same capacity, and `bytes_saved` is the fall in `used()`.
-- A reference from before a collection is refused in the packed heap, whatever edits and collections follow. `moved` accepts just the references that were valid when the heap was collected.
+- A reference from before a collection is refused in the packed heap, whatever edits and collections follow.
+- `moved` gives the same object, or is refused. It's refused as stale just if the reference wasn't valid when the heap was collected, and otherwise as dropped just if the root didn't reach its object.
 
 **Editing**
 - `add`, `set_data`, `set_link` and `set_root` make the change that's asked for, with or without a relay cell, and every other object, link and reference stays as it was. No edit changes the capacity.

@@ -21,7 +21,7 @@ pub type Ref { address: Address, stamp: Stamp }
 
 pub Ref is Equal
 
-pub type Refusal = full | stale_ref | no_such_link | outside_data
+pub type Refusal = full | stale_ref | no_such_link | outside_data | dropped
 
 pub Refusal is Shown {
   fn text(self) -> Text {
@@ -31,6 +31,7 @@ pub Refusal is Shown {
         "the reference is to a deleted object, from before a collection or from another heap"
       :no_such_link => "the object has no link with that number"
       :outside_data => "the bytes don't lie within the object's data"
+      :dropped => "the collection dropped the object, since the root didn't reach it"
     }
   }
 }
@@ -479,8 +480,8 @@ pub fn TinyHeap.collect(self) -> Packed fails NoRoom {
     }
   }
 
-  // `moved` accepts just the references that this heap does. So no other object, such as one that's
-  // added later, is mistaken for garbage.
+  // `moved` calls just those references stale that this heap does. So no other object, such as one
+  // that's added later, is mistaken for garbage.
   claim if succeeds {
     every object: Ref { result.knows(object) == @has(object) }
   }
@@ -540,15 +541,22 @@ pub fn TinyHeap.collect(self) -> Packed fails NoRoom {
   packed
 }
 
-// Turns a reference from the heap that was collected into one for the packed heap. Returns none if
-// its object wasn't kept.
-pub fn Packed.moved(self, object: Ref) -> Ref? fails Refusal {
-  claim if @knows(object) { succeeds and result == @new_ref(object) } else { fails :stale_ref }
+// Turns a reference from the heap that was collected into one for the packed heap. It fails with
+// :dropped if the root didn't reach the object, as with one that was added and not yet linked.
+pub fn Packed.moved(self, object: Ref) -> Ref fails Refusal {
+  claim if not @knows(object) {
+    fails :stale_ref
+  } else if @new_ref(object) is some(kept) {
+    succeeds and result == kept
+  } else {
+    fails :dropped
+  }
+
   claim never panics
 
   if not object.is_in(@old_starts, @old_stamps) { fail :stale_ref }
   id = @moves.ids[object.address]
-  if id == no_object { return none }
+  if id == no_object { fail :dropped }
   address = Address(@moves.addresses[id])
   Ref { address, stamp: @new_stamps.at(address) }
 }
@@ -557,10 +565,9 @@ pub fn Packed.moved(self, object: Ref) -> Ref? fails Refusal {
 pub proof fn moving_keeps_the_object(heap: TinyHeap, object: Ref) {
   claim if heap.collect() returns packed {
     if packed.moved(object) returns moved {
-      moved is some(same)
-        and heap.has(object)
-        and packed.heap.has(same)
-        and packed.heap.data_of(same) == heap.data_of(object)
+      heap.has(object)
+        and packed.heap.has(moved)
+        and packed.heap.data_of(moved) == heap.data_of(object)
     }
   }
 

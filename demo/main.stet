@@ -36,7 +36,7 @@ fn main() {
   // A collection moves the objects, so any reference that's still needed has to be moved too.
   packed = heap.collect()
   heap = packed.heap
-  base = packed.moved(base) else panic("the root links to the base layer")
+  base = packed.moved(base)
   show("Packed", heap, base)
   Console.print("The {packed.order.name} order saved {packed.bytes_saved} bytes")
 

@@ -22,6 +22,23 @@ stet release
 out/main > "$work/printed"
 printf 'saved 266 bytes\nhello, world\n' | diff - "$work/printed"
 
+# The README's retry, in a heap that has room for the macro but not for a relay cell too.
+readme_code 2 > src/main.stet
+cat >> src/main.stet <<'END'
+
+fn main() {
+  var heap = TinyHeap.new(256)
+  var layer = heap.add("r", [heap.add("old")])
+  heap.set_root(layer)
+  _ = heap.add("g".repeat(238))
+  set_key(edit heap, edit layer, 0, "new")
+  macro = heap.link(layer, 0) else return
+  Console.print("{heap.data(macro).utf8_lossy()} in {heap.used()} bytes")
+}
+END
+stet release
+test "$(out/main)" = 'new in 11 bytes'
+
 # Every call in the README's table.
 cat > src/main.stet <<'END'
 import keyboard/shortlinks { TinyHeap }

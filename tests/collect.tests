@@ -25,7 +25,7 @@ test "garbage goes, a relay cell goes, and a link narrows" {
   packed = heap.collect()
   expect packed.heap.image()[6..] == [0b001_00001, 'a', 119 + 1, 0b001_00001, 'b', 119 - 5]
   expect packed.bytes_saved == 3014
-  expect packed.moved(first) == packed.heap.root() and packed.moved(junk) is none
+  expect packed.moved(first) == packed.heap.root() and packed.moved(junk) fails :dropped
 }
 
 test "an old reference is refused, even if an object has its address" {
@@ -80,11 +80,23 @@ test "an edit that's retried after a collection can't empty a key" {
   heap = copy packed.heap
   new_root = heap.root() else panic("the root was kept")
   expect packed.moved(root) == new_root
-  expect heap.set_link(new_root, 0, packed.moved(macro)) fails _
+  expect packed.moved(macro) fails :dropped
   expect heap.data(heap.link(new_root, 0) else panic("the key was emptied")) == "old".bytes
 
   heap.set_link(new_root, 0, heap.add("new"))
   expect codec.hex(heap.collect().heap.image()) == "000000070000217278036e6577"
+}
+
+test "a dropped object is told from a deleted one, and from an earlier collection's" {
+  var heap = TinyHeap.new(4096)
+  a = heap.add("A")
+  b = heap.add("B")
+  heap.delete(b)
+
+  packed = heap.collect()
+  expect packed.heap.used() == 0
+  expect packed.moved(a) fails :dropped and packed.moved(b) fails :stale_ref
+  expect packed.heap.collect().moved(a) fails :stale_ref
 }
 
 test "every link reaches the same object, through rounds of edits and collections" (seed: u32) {

@@ -26,7 +26,7 @@ test "a heap that's edited and collected again refuses the first result's refere
   root = heap.root() else panic("it has a root")
   a = heap.link(root, 0) else panic("its first link is set")
   first = heap.collect()
-  moved = first.moved(a) else panic("the root reached it")
+  moved = first.moved(a)
   expect first.heap.data(moved) == "AAAA".bytes
 
   if each(true, false) { heap.set_link(root, 0, none) } else { heap.set_root(heap.link(root, 1)) }

@@ -290,7 +290,7 @@ pub fn Session.collect(edit self) -> Order? {
   kept = expected.sequence
   new_position = Map.of_pairs(List.filled_by(kept.size, n => (kept[n], n)))
   for i, old_ref in @refs {
-    expect (packed.moved(old_ref) is not none) == new_position.has(i)
+    if not new_position.has(i) { expect packed.moved(old_ref) fails :dropped }
     expect packed.heap.data(old_ref) fails :stale_ref
   }
 
@@ -300,7 +300,7 @@ pub fn Session.collect(edit self) -> Order? {
   @spliced = Set()
   @recording = none
   @last_added = none
-  @refs = kept.filter_map(i => packed.moved(@refs[i]))
+  @refs = kept.map(i => packed.moved(@refs[i]))
   @root = @root.map(root => new_position[root])
   @objects = kept.map(i => Object {
     data: @objects[i].data,
