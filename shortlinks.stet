@@ -247,6 +247,10 @@ pub fn TinyHeap.splice_data(edit self, object: Ref, offset: Int, remove_count: I
     succeeds and @used() <= before.used()
   }
 
+  // A removal only needs and takes a relay cell for each link whose target it puts out of reach.
+  spec cells = before.block.pushed_out(object.address, 0, remove_count)
+  claim if is_valid and data.is_empty() { @needed_at_most(before, 4 * cells, succeeds) }
+
   // Recording a macro needs and takes only the bytes that it gains, and can then carry on.
   spec gain = block.unlinked_size(new_size) - block.unlinked_size(old_data.size)
   claim if is_valid and before.is_recording(object) and new_size > old_data.size {
@@ -369,6 +373,16 @@ pub fn TinyHeap.splice_links(
 
   claim if is_valid and remove_count == 0 and targets.is_empty() {
     succeeds and identical(self, before)
+  }
+
+  // A removal only needs and takes a relay cell for each link whose target it puts out of reach.
+  spec gap = before.block.size_of_links(object.address, slot, remove_count)
+  spec cells = before.block.pushed_out(object.address, slot + remove_count, gap)
+  claim if is_valid and targets.is_empty() { @needed_at_most(before, 4 * cells, succeeds) }
+
+  // However full the heap is, and however large the object, its last links can be removed.
+  claim if is_valid and targets.is_empty() and slot + remove_count == old_links.size {
+    succeeds and @used() <= before.used()
   }
 
   claim never allocates

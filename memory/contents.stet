@@ -117,6 +117,32 @@ pub spec fn Block.needs_new_cell(self, at: Int, target: Address?) -> Bool {
     and link_at(@bytes, at) is not :relayed
 }
 
+// How many of an object's links, from this one on, would have their targets put out of reach if
+// they moved back by this many bytes.
+pub spec fn Block.pushed_out(self, object: Address, slot: Int, gap: Int) -> Int {
+  first = link_address(@bytes, @start_of(object), slot)
+  count_pushed_out(@bytes, first, @links_of(object).size - slot, gap)
+}
+
+spec fn count_pushed_out(bytes: [u8], first: Int, count: Int, gap: Int) -> Int {
+  claim 0 <= result <= max(count, 0)
+
+  if count <= 0 { return 0 }
+  count_pushed_out(bytes, first, count - 1, gap)
+    + Int(is_pushed_out(bytes, past_links(bytes, first, count - 1), gap))
+}
+
+spec fn is_pushed_out(bytes: [u8], at: Int, gap: Int) -> Bool {
+  link_at(bytes, at) is :direct(distance)
+    and link.fewest_bytes(distance + gap) > width_at(bytes, at)
+}
+
+// How many bytes these of an object's links take.
+pub spec fn Block.size_of_links(self, object: Address, slot: Int, count: Int) -> Int {
+  link_address(@bytes, @start_of(object), slot + count)
+    - link_address(@bytes, @start_of(object), slot)
+}
+
 // This and link_at give the code just the bytes that it reads. A proof's list may be longer than
 // code can take, and a program that imports the package has to prove that it isn't.
 spec fn header_at(bytes: [u8], object: Address) -> Header {

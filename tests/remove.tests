@@ -1,6 +1,8 @@
 // Splices that insert nothing, of objects that have links.
 import codec
+import random
 import shortlinks { Ref, TinyHeap }
+import ./session { Session }
 
 fn links_of(heap: TinyHeap, object: Ref) -> List<Ref?> {
   List.filled_by(heap.link_count(object), slot => heap.link(object, slot))
@@ -67,4 +69,51 @@ test "a link that a removal puts out of reach takes a relay cell, if there's roo
     before = heap
     expect heap.splice_links(root, 0, 1) fails :full and heap == before
   }
+}
+
+// Builds a root whose links have every width, and whose targets lie near the edge of each reach.
+fn root_at_the_edge(edit rng: random.Rng) -> Session {
+  var session = Session.new(5000)
+  session.add(rng.bytes(2100), [])
+  session.add(rng.bytes(200), [])
+  links = List<Int?>.filled_by(1 + rng.below(30), _ => [some(0), 1, 1, none, none][rng.below(5)])
+  session.add(rng.bytes(rng.below(50)), links)
+  session.set_root(2)
+
+  // This moves the root's contents, and leaves a stub.
+  if rng.chance(0.3) { session.splice_data(2, 0, 0, "moved") }
+
+  for padding in [rng.below(110), 1850 + rng.below(50)].first_items(rng.below(3)) {
+    session.add(rng.bytes(padding), [])
+    for _ in 0..8 { session.add(rng.bytes(rng.below(5)), []) }
+  }
+
+  for slot in 0..links.size {
+    if rng.chance(0.8) { session.set_link(2, slot, rng.below(session.objects.size)) }
+  }
+
+  session
+}
+
+test "removals from a nearly full heap only need cells, and keep every other link" (seed: u32) {
+  var rng = random.new(seed), session = root_at_the_edge(edit rng)
+  free = session.heap.capacity() - session.heap.used()
+  if each(none, some(0), 3, 4, 11, 40) is some(left) { session.add(rng.bytes(free - left - 5), []) }
+
+  for _ in 0..8 {
+    is_data = rng.chance(0.5)
+    size = if is_data { session.objects[2].data.size } else { session.objects[2].links.size }
+    count = rng.below(if rng.chance(0.3) { size + 1 } else { min(size, 3) + 1 })
+    start = rng.below(size - count + 1)
+    if is_data {
+      session.splice_data(2, start, count, [])
+    } else {
+      session.splice_links(2, start, count, [])
+    }
+
+    session.expect_agreement()
+    session.expect_to_load_back()
+  }
+
+  _ = session.collect()
 }

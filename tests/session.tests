@@ -1,7 +1,7 @@
 // Makes the same edits and collections in a heap and in a plain list of objects.
 import random
 import shortlinks { Capacity, NoRoom, Order, Ref, Refusal, TinyHeap }
-import ./plain { Object }
+import ./plain { Object, Stored }
 
 pub data Session {
   heap: TinyHeap,
@@ -48,6 +48,19 @@ data Room { most: Int, is_exact: Bool = false }
 
 fn usual_room(after: Object) -> Room { Room { most: 9 + after.data.size + 3 * after.links.size } }
 
+// A removal needs a relay cell for each later link that it puts out of reach, within the usual
+// room.
+fn removal_room(after: Object, later: [Stored], gap: Int) -> Room {
+  Room { most: min(4 * plain.count_out_of_reach(later, gap), usual_room(after).most) }
+}
+
+// An image only says where its root is, so this makes the object the root of a copy.
+fn Session.stored_links(self, object: Int) -> List<Stored> {
+  var heap = copy @heap
+  heap.set_root(@refs[object])
+  plain.root_links(heap.image())
+}
+
 // Makes a splice, unless it's refused for lack of room. Returns whether it was made.
 fn Session.splice(
   edit self,
@@ -78,6 +91,8 @@ pub fn Session.splice_data(edit self, object: Int, offset: Int, remove_count: In
   gain = bytes.size - remove_count
   room = if gain == 0 or (gain < 0 and before.links.is_empty()) {
     Room { most: 0 }
+  } else if bytes.is_empty() {
+    removal_room(after, @stored_links(object), remove_count)
   } else if gain > 0 and before.links.is_empty() and @recording == object {
     Room { most: plain.body(after).size - plain.body(before).size, is_exact: true }
   } else {
@@ -95,7 +110,14 @@ pub fn Session.splice_data(edit self, object: Int, offset: Int, remove_count: In
 pub fn Session.splice_links(edit self, object: Int, slot: Int, remove_count: Int, targets: [Int?]) {
   Object { data, links } = @objects[object]
   after = Object { data, links: links[..slot] + targets + links[slot + remove_count..] }
-  room = if remove_count == 0 and targets.is_empty() { Room { most: 0 } } else { usual_room(after) }
+  room = if targets.is_empty() {
+    stored = @stored_links(object)
+    gap = stored[slot..slot + remove_count].sum(link => link.width)
+    removal_room(after, stored[slot + remove_count..], gap)
+  } else {
+    usual_room(after)
+  }
+
   ref = @refs[object]
   refs = targets.map(target => @ref_to(target))
   _ = @splice(object, after, room, (edit heap) => heap.splice_links(ref, slot, remove_count, refs))
