@@ -25,10 +25,12 @@ None.
 11. A program that imports the package as README.md says can be released, whichever calls it makes,
     with no edit to its copy of the package and without trusting it.
 12. Moving a reference gives me the same object, or is refused. It never gives none.
+13. Removing from an object never needs room for a copy of it, and every link that I keep leads where
+    it did.
 
 ## Other rules
 - A heap has one root. With none, a collection drops everything.
-- A link that's empty when it's added, packed or rewritten by a splice takes one byte, so setting it
+- A link that's empty when it's added, packed or copied by a splice takes one byte, so setting it
   often takes a relay cell.
 - Relay cells are kept at the top of the heap, so an edit only fails for room when the heap is full.
 - A link gives its relay cell back when it's emptied, removed or set to a target within reach. One
@@ -41,6 +43,9 @@ None.
   that it then has. It's refused as full only if less than that is free.
 - These succeed even in a full heap, and never raise the bytes used: a splice that removes and
   inserts nothing, a data splice that keeps the size, and one that shortens an object with no links.
+- A splice that inserts nothing is refused as full only if less than four bytes are free for each
+  link whose target it puts out of reach. The cells that it would give back don't count as free.
+- A link that a removal moves keeps its relay cell, even if its target comes within reach.
 - If the object that was last added or lengthened has no links, and there's been no other splice,
   collection or load since, lengthening it needs and takes only the bytes that it gains, header
   included.

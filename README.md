@@ -65,9 +65,12 @@ A spliced object stays the same object, so your references, the root and every l
 |-|-|
 | removes and inserts nothing, replaces data with as many bytes, or shortens the data of an object with no links | nothing |
 | lengthens the data of the object that you last added or lengthened, if it has no links and there's been no other splice, collection or load since | the bytes that it gains, header included |
-| does anything else, even replacing or removing one link | 9 bytes, plus the new data's size, plus 3 for each link that the object then has |
+| inserts nothing, of data or of links | 4 bytes for each later link whose target it puts out of reach, and so usually nothing. It's never more than the next row allows |
+| does anything else, even replacing one link | 9 bytes, plus the new data's size, plus 3 for each link that the object then has |
 
-So recording a macro key by key wastes nothing, but each splice of an object that has links can leave a whole old copy until the next collection. Insert many links in one call.
+So recording a macro key by key wastes nothing, but each insertion into an object that has links can leave a whole old copy until the next collection. Insert many links in one call.
+
+A removal succeeds even in a full heap, with one exception. It moves the object's later links toward its start, and one that then can't reach its target needs a relay cell. An object's last links can always be removed. The room that's removed may wait for the next collection.
 
 A delete succeeds even in a full heap. It renumbers no link, and leaves the objects that this one links to for a collection to drop. References to the deleted object fail with `:stale_ref` from then on. You get back its relay cell, and the cells of its links and of those that led to it. If it's the object that you last added, and there's been no splice, collection or load since, all but one byte of its room is free at once. Any other object's room may wait for the next collection.
 
@@ -86,7 +89,9 @@ An object is a header, its data and its links. The header is one byte for up to 
 
 `set_link` can't widen a link. If its new target is too far, it goes through a four-byte *relay cell* until the next collection.
 
-An object with no links is spliced where it is, if it's the last one or it's being shortened. Any other change of size, or splice of links, writes the object's contents after all the others. It keeps its address, and one relay cell leads from there to the contents. Its links are rewritten to reach their targets, and give their own cells back. The gap that a splice leaves is zeroed, and counts in `used()` until the next collection. In an image it reads as empty objects that nothing reaches.
+An object with no links is spliced where it is, if it's the last one or it's being shortened. One that has links is closed up where it is, if nothing's inserted. Its header and its links keep their widths, and the links keep their cells. But if its new cells wouldn't fit, or would take more than the table's last row, it's treated like the rest.
+
+Any other change of size, or splice of links, writes the object's contents after all the others. It keeps its address, and one relay cell leads from there to the contents. Its links are rewritten to reach their targets, and give their own cells back. The gap that a splice leaves is zeroed, and counts in `used()` until the next collection. In an image it reads as empty objects that nothing reaches.
 
 A deleted object leaves the same kind of gap. If it was the last, the gap is just one byte, which keeps the next object from getting its address, and so its references. An emptied link keeps its width until the next collection.
 
@@ -124,7 +129,8 @@ These hold for every heap that the package can make. The claims are in shortlink
 - An edit that's refused says why, and leaves the heap as it was.
 - `set_link` fails with `:full` only if it needs a new relay cell and there's no room for one, so a link can always be emptied. `add` always has room if 5 bytes are free, plus the data's size, plus 3 for each link.
 - `splice_data` and `splice_links` remove and insert just what's asked for. The object keeps the rest of its contents, and the root, every reference and every other link lead where they did.
-- A refused splice gives the first of these that applies: a stale object, a range that's outside the object, a stale target, a full heap. A splice needs and takes no more room than the table above says, and adds at most one relay cell.
+- A refused splice gives the first of these that applies: a stale object, a range that's outside the object, a stale target, a full heap. A splice needs and takes no more room than the table above says. One that inserts something adds at most one relay cell.
+- So a removal that puts no link's target out of reach succeeds in a full heap, and doesn't raise `used()`. Removing an object's last links is always such a one.
 - `delete` refuses only a stale object. Afterward neither the root nor any link leads to the object, and every other object keeps its data, its references and its other links, with their numbers. The deleted object's references stay refused, whatever edits and collections follow.
 - A delete never raises `used()` or `relay_count()`, and frees four bytes for each cell that it gives back. If the object was the last added, with no splice, collection or load since, it also frees at least its data size plus a byte for each of its links.
 - No two objects overlap, and the root and every link are empty or lead to an object. Reading and editing refuse a reference to a place where no object starts.
@@ -150,4 +156,4 @@ The proofs assume that memory doesn't run out, and that Stet's standard library 
 - Just when a nearly full heap refuses to add an object, how `used()` and `relay_count()` change with edits other than splices and deletes, and the size that `NoRoom` reports.
 - That a reference from another heap, or from before a save and a load, is refused, apart from the cases above where it may find the wrong object.
 
-Random edits, splices and deletes are compared with a plain list of objects, and packed heaps with a plain collector's, byte for byte, at capacities from 60 to 65,535 bytes. test/largest.stet packs six shapes of heap at the largest capacity, three more that are built by splices, and two by deletes.
+Random edits, splices and deletes are compared with a plain list of objects, and packed heaps with a plain collector's, byte for byte, at capacities from 60 to 65,535 bytes. test/largest.stet packs six shapes of heap at the largest capacity, four more that are built by splices, and two by deletes.

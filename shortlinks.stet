@@ -236,9 +236,8 @@ pub fn TinyHeap.splice_data(edit self, object: Ref, offset: Int, remove_count: I
 
   claim @root() == before.root() and every other: Ref { other == object or @keeps(before, other) }
 
-  claim if succeeds {
-    @used() <= before.used() + room and @relay_count() <= before.relay_count() + 1
-  }
+  claim if succeeds { @used() <= before.used() + room }
+  claim if succeeds and not data.is_empty() { @relay_count() <= before.relay_count() + 1 }
 
   // However full the heap is, data can be overwritten, and an object with no links can be
   // shortened.
@@ -250,6 +249,7 @@ pub fn TinyHeap.splice_data(edit self, object: Ref, offset: Int, remove_count: I
   // A removal only needs and takes a relay cell for each link whose target it puts out of reach.
   spec cells = before.block.pushed_out(object.address, 0, remove_count)
   claim if is_valid and data.is_empty() { @needed_at_most(before, 4 * cells, succeeds) }
+  claim if succeeds and data.is_empty() { @relay_count() <= before.relay_count() + max(cells, 1) }
 
   // Recording a macro needs and takes only the bytes that it gains, and can then carry on.
   spec gain = block.unlinked_size(new_size) - block.unlinked_size(old_data.size)
@@ -273,6 +273,12 @@ pub fn TinyHeap.splice_data(edit self, object: Ref, offset: Int, remove_count: I
   }
 
   cut = Cut { start: offset, removed: remove_count, inserted: data.size }
+
+  // An object with no links is left to `splice`, which keeps it where it is and narrows its header.
+  if data.is_empty() and @link_count(object) > 0 and @block.close_up(object.address, cut, Cut {}) {
+    return
+  }
+
   if not @block.splice(object.address, cut, data, Cut {}, [], address_in, proof_only([])) {
     fail :full
   }
@@ -367,9 +373,8 @@ pub fn TinyHeap.splice_links(
   claim if succeeds { @has(object) and @data_of(object) == before.data_of(object) }
   claim @root() == before.root() and every other: Ref { other == object or @keeps(before, other) }
 
-  claim if succeeds {
-    @used() <= before.used() + room and @relay_count() <= before.relay_count() + 1
-  }
+  claim if succeeds { @used() <= before.used() + room }
+  claim if succeeds and not targets.is_empty() { @relay_count() <= before.relay_count() + 1 }
 
   claim if is_valid and remove_count == 0 and targets.is_empty() {
     succeeds and identical(self, before)
@@ -379,6 +384,7 @@ pub fn TinyHeap.splice_links(
   spec gap = before.block.size_of_links(object.address, slot, remove_count)
   spec cells = before.block.pushed_out(object.address, slot + remove_count, gap)
   claim if is_valid and targets.is_empty() { @needed_at_most(before, 4 * cells, succeeds) }
+  claim if succeeds and targets.is_empty() { @relay_count() <= before.relay_count() + cells }
 
   // However full the heap is, and however large the object, its last links can be removed.
   claim if is_valid and targets.is_empty() and slot + remove_count == old_links.size {
@@ -394,6 +400,8 @@ pub fn TinyHeap.splice_links(
   if remove_count == 0 and targets.is_empty() { return }
 
   cut = Cut { start: slot, removed: remove_count, inserted: targets.size }
+  if targets.is_empty() and @block.close_up(object.address, Cut {}, cut) { return }
+
   spec addresses = targets.map(target => target?.address)
   if not @block.splice(
     object.address,

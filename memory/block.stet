@@ -9,7 +9,15 @@
 // then leaves a stub, which is a zero byte that acts as a relayed link: its cell leads to the
 // contents. The root, links and references all still lead to the stub. A zero byte with no cell is
 // just the header of an empty object.
-part contents, delete, delete_proofs, image, lemmas, splice, splice_proofs
+part close_up
+part close_up_proofs
+part contents
+part delete
+part delete_proofs
+part image
+part lemmas
+part splice
+part splice_proofs
 
 import ./header { Header }
 import ./link { Link }
@@ -272,11 +280,12 @@ pub fn Block.set_link(edit self, object: Address, slot: Size, target: Address?) 
 
 fn Block.set_target(edit self, at: Address, target: Address?) -> Bool {
   proved require @has_sorted_cells() and at + width_at(@bytes, at) <= @objects_end
-  proved require @leads_to(at) != nowhere and target != nowhere and target != at
+  proved require link_at(@bytes, at) is not :relayed or @leads_to(at) != nowhere
+  proved require target != nowhere and target != at
   claim result or identical(self, old self)
   claim result == (not (old self).needs_new_cell(at, target) or (old self).free() >= cell_size)
   claim if result { @leads_to(at) == target and @changes_one_link(old self, at) }
-  claim if target is none { @cells_start >= old @cells_start }
+  claim @cells_start >= old @cells_start - cell_size * Int((old self).needs_new_cell(at, target))
 
   width = link.width_of(@bytes[at])
   has_cell = link.load(@bytes, at) is :relayed

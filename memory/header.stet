@@ -46,8 +46,30 @@ pub fn store(edit bytes: [u8], at: Size, header: Header) {
   if header.size() == 1 {
     bytes[at] = u8(header.link_count * 32 + header.data_size)
   } else {
-    bytes[at] = long_marker
-    bytes.store_be16(at + 1, header.link_count)
-    bytes.store_be16(at + 3, header.data_size)
+    store_long(edit bytes, at, header)
   }
+}
+
+// Replaces a header with one of the same size, even if a shorter one would do.
+pub fn overwrite(edit bytes: [u8], at: Size, header: Header) {
+  require at < bytes.size, header.size() <= size_of(bytes[at]) <= bytes.size - at
+
+  claim size_of(bytes[at]) == size_of((old bytes)[at]) and load(bytes, at) == header
+  claim every i in 0..bytes.size {
+    at <= i < at + size_of(bytes[at]) or bytes[i] == (old bytes)[i]
+  }
+
+  if bytes[at] == long_marker {
+    store_long(edit bytes, at, header)
+  } else {
+    store(edit bytes, at, header)
+  }
+}
+
+fn store_long(edit bytes: [u8], at: Size, header: Header) {
+  require at + long_size <= bytes.size
+
+  bytes[at] = long_marker
+  bytes.store_be16(at + 1, header.link_count)
+  bytes.store_be16(at + 3, header.data_size)
 }

@@ -1,4 +1,5 @@
-// Changes the size of an object, which keeps its address.
+// Changes the size of an object, which keeps its address. close_up.stet has a cheaper way to just
+// remove from one that has links.
 //
 // An object with no links is rewritten where it is, if it's the last one or it's being shortened.
 // Otherwise its new contents go after all the others, and its stub's cell leads to them. What it

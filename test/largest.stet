@@ -75,6 +75,27 @@ fn most_relayed_links() -> TinyHeap {
   heap
 }
 
+// A full heap whose root loses its data and then half of its links, one at a time from the front.
+// Each removal moves all the later links, and their cells.
+fn most_removals() -> TinyHeap {
+  var heap = TinyHeap.new(65_535)
+  root = heap.add("d".repeat(200), List<Ref?>.filled(13_000, none))
+  _ = heap.add(List.filled(324, u8(0)))
+  far = heap.add([])
+  for slot in 0..13_000 { heap.set_link(root, slot, far) }
+  check(heap.used() == 65_535, "the heap is full")
+
+  for _ in 0..200 { heap.splice_data(root, 0, 1) }
+  for _ in 0..6500 { heap.splice_links(root, 0, 1) }
+  check(heap.relay_count() == 6500, "the removed links give their cells back")
+  for slot in 0..6500 {
+    check(heap.link(root, slot) == far, "the others lead where they did")
+  }
+
+  heap.set_root(root)
+  heap
+}
+
 // Each cell that's given back moves all the kept ones below it, so this has thousands of both.
 fn most_cells_moved() -> TinyHeap {
   var heap = TinyHeap.new(65_535)
@@ -110,6 +131,7 @@ fn main() {
   collect_and_compare("longest recording", longest_recording())
   collect_and_compare("most stubs", most_stubs())
   collect_and_compare("most relayed links", most_relayed_links())
+  collect_and_compare("most removals", most_removals())
   collect_and_compare("most cells moved", most_cells_moved())
   collect_and_compare("most objects searched", most_objects_searched())
 }

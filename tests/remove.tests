@@ -117,3 +117,36 @@ test "removals from a nearly full heap only need cells, and keep every other lin
 
   _ = session.collect()
 }
+
+test "a removal copies the object if its cells wouldn't fit, or would take over the usual room" {
+  // Removing the data puts all 20 links out of reach. Cells would take 80 bytes, and a copy 29.
+  var heap = TinyHeap.new(144 + each(29, 69, 80, 1000))
+  root = heap.add("d".repeat(20), List<Ref?>.filled(20, none))
+  _ = heap.add("f".repeat(93))
+  target = heap.add([])
+  for slot in 0..20 { heap.set_link(root, slot, target) }
+  expect heap.used() == 144 and heap.relay_count() == 0
+
+  heap.splice_data(root, 0, 20)
+  expect heap.used() == 144 + 29 and links_of(heap, root) == List<Ref?>.filled(20, target)
+}
+
+test "a link before the removed one stays in reach, even if a shorter header would now do" {
+  var heap = TinyHeap.new(124)
+  root = heap.add([], List<Ref?>.filled(8, none))
+  heap.set_root(root)
+  _ = heap.add("f".repeat(105))
+  target = heap.add([])
+  heap.set_link(root, 0, target)  // It's just 118 bytes away.
+
+  heap.splice_links(root, 1, 7)
+  expect heap.relay_count() == 0 and links_of(heap, root) == [target]
+  expect heap.collect().heap.used() == 3
+}
+
+test "the largest object that has a link can lose it, or a byte" {
+  var heap = TinyHeap.new(65_535)
+  root = heap.add("d".repeat(65_529), [none])
+  if each(true, false) { heap.splice_links(root, 0, 1) } else { heap.splice_data(root, 0, 1) }
+  expect heap.used() == 65_534 and heap.data(root).size + heap.link_count(root) == 65_529
+}
