@@ -78,9 +78,7 @@ pub fn Block.close_up(edit self, object: Address, data_cut: Cut, link_cut: Cut) 
   if end == @objects_end { @objects_end = end - gap }
 
   prove @cells() == aimed.cells() and @bytes == aimed.bytes
-  prove every at in 0..before.objects_end {
-    parts.start < at < end or at == parts.start or @agrees_at(before, at)
-  }
+  prove every at in 0..before.objects_end { parts.start <= at < end or @agrees_at(before, at) }
 
   prove @start_of(object) == parts.start
   prove header_at(@bytes, parts.start) == counts
@@ -105,7 +103,6 @@ fn Block.count_new_cells(self, first: Size, count: Size, gap: Size) -> Size {
   var at = first, cells = 0
   for slot in 0..count {
     invariant at == past_links(@bytes, first, slot)
-    invariant cells == count_pushed_out(@bytes, first, slot, gap)
 
     proof links_are_apart(@bytes, first, slot + 1, count)
     width = link.width_of(@bytes[at])
@@ -132,10 +129,8 @@ fn Block.take_out(edit self, from: Size, gap: Size, end: Size) {
 
   @remove_cells(from, from + gap)
   @move_cells(from, gap, end)
-  spec cells = @cells()
   @bytes.copy_items(from + gap, from, end - from - gap)
   @bytes[end - gap..end].fill(0)
-  prove @cells() == cells
 }
 
 // No cell is for a byte in the gap, so they stay in order.
@@ -158,19 +153,14 @@ fn Block.move_cells(edit self, from: Size, gap: Size, end: Size) {
 
   first = @find_cell(from)
   for n in 0..(@find_cell(end) - first) / cell_size {
-    invariant @bytes.size == old @bytes.size
-      and @bytes[..@objects_end] == (old @bytes)[..@objects_end]
     invariant every i in 0..before.size {
       @cells()[i].target == before[i].target
         and @cells()[i].link == before[i].link - if low <= i < low + n { gap } else { 0 }
     }
 
-    spec earlier = @cells()
     cell = first + n * cell_size
-    prove @bytes.load_be16(cell) == earlier[low + n].link == before[low + n].link
-    prove before[low + n].link >= from + gap
+    prove @bytes.load_be16(cell) == @cells()[low + n].link == before[low + n].link
     @bytes.store_be16(cell, Address(@bytes.load_be16(cell) - gap))
-    prove every i in 0..before.size { i == low + n or @cells()[i] == earlier[i] }
   }
 
   proof cells_were_moved(before, @cells(), from, gap, end)

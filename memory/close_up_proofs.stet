@@ -55,12 +55,7 @@ proof fn links_were_shifted(before: Block, after: Block, first: Int, count: Int,
   claim count_pushed_out(after.bytes, first - gap, count, gap)
     == count_pushed_out(before.bytes, first, count, gap)
 
-  if count > 0 {
-    links_were_shifted(before, after, first, count - 1, gap)
-    at = past_links(before.bytes, first, count - 1)
-    prove width_at(after.bytes, at - gap) == width_at(before.bytes, at)
-    prove link_at(after.bytes, at - gap) == link_at(before.bytes, at)
-  }
+  if count > 0 { links_were_shifted(before, after, first, count - 1, gap) }
 }
 
 proof fn pushed_out_rises(bytes: [u8], first: Int, count: Int, more: Int, gap: Int) {
@@ -105,7 +100,6 @@ proof fn link_was_aimed(
       and after.leads_to(other) == earlier.leads_to(other)
   } by {
     links_are_apart(before.bytes, first, n + 1, slot)
-    target_is_kept(earlier, after, past_links(before.bytes, first, n))
   }
 }
 

@@ -1,6 +1,7 @@
 #!/bin/sh
 # Releases programs that import the package as README.md says. An importer proves the package's
 # claims again, with less help than they get here, so the package's own proof doesn't cover this.
+# Run it after `stet prove --prune` too, which may remove a step that only an importer needs.
 set -eu
 
 package=$PWD
