@@ -265,7 +265,8 @@ pub fn TinyHeap.splice_data(edit self, object: Ref, offset: Int, remove_count: I
   claim never allocates
   claim never panics
 
-  size = @data(object).size
+  parts = @block.parts(@address_of(object))
+  size = parts.links_start - parts.data_start
   if not (0 <= offset <= size and 0 <= remove_count <= size - offset) { fail :outside_data }
   if remove_count == data.size {
     @block.set_data(object.address, offset, data)
@@ -275,7 +276,7 @@ pub fn TinyHeap.splice_data(edit self, object: Ref, offset: Int, remove_count: I
   cut = Cut { start: offset, removed: remove_count, inserted: data.size }
 
   // An object with no links is left to `splice`, which keeps it where it is and narrows its header.
-  if data.is_empty() and @link_count(object) > 0 and @block.close_up(object.address, cut, Cut {}) {
+  if data.is_empty() and parts.link_count > 0 and @block.close_up(object.address, cut, Cut {}) {
     return
   }
 
