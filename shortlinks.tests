@@ -1,7 +1,6 @@
 import random
+import ./tests/helpers { expect_stale, root_of, zeros }
 import ./tests/session { Session }
-
-fn zeros(size: Size) -> List<u8> { List.filled(size, u8(0)) }
 
 test "an object reads back as it was added" {
   var heap = TinyHeap.new(100)
@@ -50,18 +49,7 @@ test "another heap's reference can't lead into the middle of an object" {
   var other = copy heap
   _ = heap.add("a long macro")
   _ = other.add(zeros(each(1, 12, 50)))  // The next is inside the macro, just past it, or far past.
-  foreign = other.add("b")
-
-  before = heap
-  expect heap.data(foreign) fails :stale_ref
-  expect heap.set_data(foreign, 0, []) fails :stale_ref
-  expect heap.link_count(foreign) fails :stale_ref
-  expect heap.link(foreign, 0) fails :stale_ref
-  expect heap.set_link(foreign, 0, layer) fails :stale_ref
-  expect heap.set_link(layer, 0, foreign) fails :stale_ref
-  expect heap.add([], [layer, foreign]) fails :stale_ref
-  expect heap.set_root(foreign) fails :stale_ref
-  expect heap == before
+  expect_stale(heap, other.add("b"), layer)
 }
 
 test "data is overwritten in place, and only inside its object" {
@@ -115,7 +103,7 @@ test "a full heap sets a link that reaches its target, whatever its width" {
   roomy.set_root(roomy.add([], [far]))
 
   var heap = TinyHeap.load(roomy.image(), roomy.used())
-  source = heap.root() else panic("the root was saved")
+  source = root_of(heap)
   for target in [source, none, heap.link(source, 0)] {
     heap.set_link(source, 0, target)
     expect heap.link(source, 0) == target and heap.relay_count() == 0

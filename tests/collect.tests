@@ -1,9 +1,7 @@
-import codec
 import random
 import shortlinks { Capacity, NoRoom, Order, Ref, TinyHeap }
+import ./helpers { expect_stale, packed_hex, root_of, zeros }
 import ./session { Session }
-
-fn zeros(size: Size) -> List<u8> { List.filled(size, u8(0)) }
 
 test "a heap with no root packs to nothing" {
   var heap = TinyHeap.new(10)
@@ -31,19 +29,11 @@ test "garbage goes, a relay cell goes, and a link narrows" {
 test "an old reference is refused, even if an object has its address" {
   var heap = TinyHeap.new(100)
   junk = heap.add("junk")
-  heap.set_root(heap.add("kept"))
+  heap.set_root(heap.add("kept", [none]))
   packed = heap.collect()
-  root = packed.heap.root() else panic("the root was kept")
+  root = root_of(packed.heap)
   expect packed.moved(root) fails :stale_ref
-
-  heap = packed.heap
-  expect heap.data(junk) fails :stale_ref
-  expect heap.set_data(junk, each(0, -1), "x") fails :stale_ref
-  expect heap.link_count(junk) fails :stale_ref
-  expect heap.link(junk, 0) fails :stale_ref
-  expect heap.set_link(junk, each(0, -1), root) fails :stale_ref
-  expect heap.set_root(junk) fails :stale_ref
-  expect heap.add([], [junk]) fails :stale_ref
+  expect_stale(packed.heap, junk, root)
 }
 
 test "an object that was added after a collection isn't mistaken for its garbage" {
@@ -78,13 +68,13 @@ test "an edit that's retried after a collection can't empty a key" {
 
   packed = heap.collect()
   heap = copy packed.heap
-  new_root = heap.root() else panic("the root was kept")
+  new_root = root_of(heap)
   expect packed.moved(root) == new_root
   expect packed.moved(macro) fails :dropped
   expect heap.data(heap.link(new_root, 0) else panic("the key was emptied")) == "old".bytes
 
   heap.set_link(new_root, 0, heap.add("new"))
-  expect codec.hex(heap.collect().heap.image()) == "000000070000217278036e6577"
+  expect packed_hex(heap) == "000000070000217278036e6577"
 }
 
 test "a dropped object is told from a deleted one, and from an earlier collection's" {
@@ -173,7 +163,7 @@ test "packing gives a link the fewest bytes, at the edge of each reach" {
   heap.set_root(object)
   heap.set_link(object, 0, object)
   packed = heap.collect().heap
-  root = packed.root() else panic("the root was kept")
+  root = root_of(packed)
   expect packed.used() == distance + width and packed.link(root, 0) == root
 }
 

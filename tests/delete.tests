@@ -1,11 +1,5 @@
-import codec
 import shortlinks { Ref, TinyHeap }
-
-fn links_of(heap: TinyHeap, object: Ref) -> List<Ref?> {
-  List.filled_by(heap.link_count(object), slot => heap.link(object, slot))
-}
-
-fn packed_hex(heap: TinyHeap) -> Text { codec.hex(heap.collect().heap.image()) }
+import ./helpers { links_of, packed_hex }
 
 test "every link to a deleted object is emptied, and it can't be deleted again" {
   var heap = TinyHeap.new(4096)

@@ -1,4 +1,5 @@
 import shortlinks { TinyHeap }
+import ./helpers { root_of }
 
 // An object at address 0 with two links, one at 3 with no links, and a relay cell for the link
 // at 2.
@@ -15,7 +16,7 @@ test "the format, worked by hand" {
   expect TinyHeap.load([255, 255, 0, 0, 0, 0], 0).root() is none
 
   heap = TinyHeap.load(sample, each(9, 65_535))
-  root = heap.root() else panic("the sample has a root")
+  root = root_of(heap)
   letter = heap.link(root, 0) else panic("its first link is set")
   expect heap.data(letter) == "a".bytes and heap.link(root, 1) == letter
   expect heap.used() == 9 and heap.relay_count() == 1 and heap.image() == sample
@@ -44,7 +45,7 @@ test "a reference from before a collection is still refused after a save and a l
   junk = heap.add("junk")
   heap.set_root(heap.add("kept"))
   loaded = TinyHeap.load(heap.image(), 100)
-  loaded_root = loaded.root() else panic("the root was saved")
+  loaded_root = root_of(loaded)
 
   // In the packed heap, the root has the address that the junk had.
   reloaded = TinyHeap.load(loaded.collect().heap.image(), 100)
@@ -66,7 +67,7 @@ fn image_with_cells(cells: [(u8, u8)]) -> List<u8> {
 test "objects whose contents have moved, worked by hand" {
   image = image_with_cells([(0, 5), (1, 3), (7, 1)])
   heap = TinyHeap.load(image, each(20, 65_535))
-  root = heap.root() else panic("the image has a root")
+  root = root_of(heap)
   letter = heap.link(root, 0) else panic("its link is set")
   expect heap.data(root) == "r".bytes and heap.data(letter) == "a".bytes
   expect heap.used() == 20 and heap.relay_count() == 3 and heap.image() == image

@@ -1,11 +1,10 @@
 // Heaps of the largest capacity, where addresses need all 16 bits, beside the plain versions.
 import random
 import shortlinks { NoRoom, Order, TinyHeap }
+import ./helpers { zeros }
 import ./session { Session }
 
 const largest = 65_535
-
-fn zeros(size: Size) -> List<u8> { List.filled(size, u8(0)) }
 
 test "the largest heap agrees with the plain versions, as it's edited, saved and collected" {
   set_time_limit(120s)

@@ -1,6 +1,7 @@
 // Heaps that branch from the same image or the same heap have objects at the same addresses.
 import crc
 import shortlinks { TinyHeap }
+import ./helpers { expect_stale, root_of }
 
 fn two_macros() -> TinyHeap {
   var heap = TinyHeap.new(100)
@@ -23,7 +24,7 @@ test "an image that's loaded again refuses a reference to what was added the fir
 
 test "a heap that's edited and collected again refuses the first result's references" {
   var heap = two_macros()
-  root = heap.root() else panic("it has a root")
+  root = root_of(heap)
   a = heap.link(root, 0) else panic("its first link is set")
   first = heap.collect()
   moved = first.moved(a)
@@ -37,7 +38,7 @@ test "a heap that's edited and collected again refuses the first result's refere
 
 test "images that differ in any one byte refuse each other's references" {
   heap = TinyHeap.load(two_macros().image(), 100)
-  root = heap.root() else panic("it has a root")
+  root = root_of(heap)
   var other = copy heap
   slot = each(0, 1, 2)
   other.set_data(if slot == 2 { root } else { heap.link(root, slot) else root }, each(0..4), "?")
@@ -48,8 +49,8 @@ test "the end of the largest image counts too" {
   var heap = TinyHeap.new(65_535)
   object = heap.add(List.filled(65_530, u8(0)))
   heap.set_root(object)
-  loaded_root = TinyHeap.load(heap.image(), 65_535).root() else panic("the root was saved")
-  packed_root = heap.collect().heap.root() else panic("the root was kept")
+  loaded_root = root_of(TinyHeap.load(heap.image(), 65_535))
+  packed_root = root_of(heap.collect().heap)
 
   heap.set_data(object, 65_529, "?")
   expect TinyHeap.load(heap.image(), 65_535).data(loaded_root) fails :stale_ref
@@ -62,7 +63,7 @@ test "heaps with the same bytes and different pasts stay apart after a collectio
   root = other.add("BBBB")
   other.set_root(root)
   other.set_data(root, 0, "AAAA")
-  packed_root = other.collect().heap.root() else panic("the root was kept")
+  packed_root = root_of(other.collect().heap)
   expect one.image() == other.image() and one.collect().heap.data(packed_root) fails :stale_ref
 }
 
@@ -104,7 +105,7 @@ test "heaps stay apart when their data ends in its own checksum" {
     else => {}
   }
 
-  root = one.root() else panic("it has a root")
+  root = root_of(one)
   expect other.data(root) fails :stale_ref
 }
 
@@ -112,7 +113,7 @@ test "two loads of an image that splice alike refuse each other's new objects" {
   var heap = TinyHeap.new(4096)
   heap.set_root(heap.add("r", [heap.add("A")]))
   var one = TinyHeap.load(heap.image(), 4096), other = TinyHeap.load(heap.image(), 4096)
-  root = one.root() else panic("the root was saved")
+  root = root_of(one)
   macro = one.link(root, 0) else panic("its link is set")
   one.splice_data(macro, 1, 0, "a")
   other.splice_data(macro, 1, 0, "a")
@@ -126,7 +127,7 @@ test "an object that's added where a loaded one was shortened is still a new one
   var heap = TinyHeap.new(100)
   heap.set_root(heap.add("a long macro"))
   var one = TinyHeap.load(heap.image(), 100), other = TinyHeap.load(heap.image(), 100)
-  root = one.root() else panic("the root was saved")
+  root = root_of(one)
   one.splice_data(root, 1, 11)
   other.splice_data(root, 1, 11)
 
@@ -153,22 +154,7 @@ test "a deleted object's reference doesn't lead to one that's added in its room"
   deleted = heap.add(text)
   heap.delete(deleted)
   added = heap.add(text, [none])
-
-  before = heap
-  expect heap.data(deleted) fails :stale_ref
-  expect heap.set_data(deleted, 0, []) fails :stale_ref
-  expect heap.splice_data(deleted, 0, 0, "!") fails :stale_ref
-  expect heap.link_count(deleted) fails :stale_ref
-  expect heap.link(deleted, 0) fails :stale_ref
-  expect heap.set_link(deleted, 0, none) fails :stale_ref
-  expect heap.set_link(added, 0, deleted) fails :stale_ref
-  expect heap.splice_links(deleted, 0, 0, [none]) fails :stale_ref
-  expect heap.splice_links(added, 0, 0, [deleted]) fails :stale_ref
-  expect heap.add([], [deleted]) fails :stale_ref
-  expect heap.set_root(deleted) fails :stale_ref
-  expect heap.delete(deleted) fails :stale_ref
-  expect heap.collect().moved(deleted) fails :stale_ref
-  expect heap == before
+  expect_stale(heap, deleted, added)
 }
 
 test "a deleted object's address isn't used again, whatever becomes of the object before it" {
@@ -193,7 +179,7 @@ test "a deleted object's address isn't used again, whatever becomes of the objec
 test "two loads of an image that delete alike refuse each other's new objects" {
   image = two_macros().image()
   var one = TinyHeap.load(image, 100), other = TinyHeap.load(image, 100)
-  root = one.root() else panic("the root was saved")
+  root = root_of(one)
   one.delete(root)
   other.delete(root)
 

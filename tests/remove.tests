@@ -1,14 +1,8 @@
 // Splices that insert nothing, of objects that have links.
-import codec
 import random
 import shortlinks { Ref, TinyHeap }
+import ./helpers { links_of, packed_hex }
 import ./session { Session }
-
-fn links_of(heap: TinyHeap, object: Ref) -> List<Ref?> {
-  List.filled_by(heap.link_count(object), slot => heap.link(object, slot))
-}
-
-fn packed_image(heap: TinyHeap) -> Text { codec.hex(heap.collect().heap.image()) }
 
 test "an object that takes over half the heap can lose a link and a byte" {
   var heap = TinyHeap.new(4096)
@@ -34,7 +28,7 @@ test "a full heap can remove from an object that isn't the last" {
 
   loaded = TinyHeap.load(heap.image(), 9)
   expect loaded.used() == heap.used()
-  expect packed_image(each(heap, loaded)) == "0000000500004079750142"
+  expect packed_hex(each(heap, loaded)) == "0000000500004079750142"
 }
 
 test "a removed link gives its relay cell back, and a later one keeps its own" {
@@ -50,7 +44,7 @@ test "a removed link gives its relay cell back, and a later one keeps its own" {
 
   heap.splice_links(root, 0, 1)
   expect heap.relay_count() == 1 and heap.used() <= 218 and links_of(heap, root) == [none, b]
-  expect packed_image(heap) == "000000060000417277780142"
+  expect packed_hex(heap) == "000000060000417277780142"
 }
 
 test "a link that a removal puts out of reach takes a relay cell, if there's room for one" {
@@ -64,7 +58,7 @@ test "a link that a removal puts out of reach takes a relay cell, if there's roo
 
   if heap.capacity() == 127 {
     heap.splice_links(root, 0, 1)
-    expect links_of(heap, root) == [target] and packed_image(heap) == "0000000500002172780154"
+    expect links_of(heap, root) == [target] and packed_hex(heap) == "0000000500002172780154"
   } else {
     before = heap
     expect heap.splice_links(root, 0, 1) fails :full and heap == before

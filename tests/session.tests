@@ -1,7 +1,8 @@
 // Makes the same edits and collections in a heap and in a plain list of objects.
 import random
 import shortlinks { Capacity, NoRoom, Order, Ref, Refusal, TinyHeap }
-import ./plain { Object, Stored }
+import ./plain { Object }
+import ./stored { Stored, count_out_of_reach, root_links }
 
 pub data Session {
   heap: TinyHeap,
@@ -51,14 +52,14 @@ fn usual_room(after: Object) -> Room { Room { most: 9 + after.data.size + 3 * af
 // A removal needs a relay cell for each later link that it puts out of reach, within the usual
 // room.
 fn removal_room(after: Object, later: [Stored], gap: Int) -> Room {
-  Room { most: min(4 * plain.count_out_of_reach(later, gap), usual_room(after).most) }
+  Room { most: min(4 * count_out_of_reach(later, gap), usual_room(after).most) }
 }
 
 // An image only says where its root is, so this makes the object the root of a copy.
 fn Session.stored_links(self, object: Int) -> List<Stored> {
   var heap = copy @heap
   heap.set_root(@refs[object])
-  plain.root_links(heap.image())
+  root_links(heap.image())
 }
 
 // Makes a splice, unless it's refused for lack of room. Returns whether it was made.
@@ -111,9 +112,9 @@ pub fn Session.splice_links(edit self, object: Int, slot: Int, remove_count: Int
   Object { data, links } = @objects[object]
   after = Object { data, links: links[..slot] + targets + links[slot + remove_count..] }
   room = if targets.is_empty() {
-    stored = @stored_links(object)
-    gap = stored[slot..slot + remove_count].sum(link => link.width)
-    removal_room(after, stored[slot + remove_count..], gap)
+    old_links = @stored_links(object)
+    gap = old_links[slot..slot + remove_count].sum(link => link.width)
+    removal_room(after, old_links[slot + remove_count..], gap)
   } else {
     usual_room(after)
   }

@@ -1,11 +1,6 @@
 import codec
 import shortlinks { NoRoom, Ref, TinyHeap }
-
-fn root_of(heap: TinyHeap) -> Ref { heap.root() else panic("the heap has a root") }
-
-fn append(edit heap: TinyHeap, object: Ref, data: [u8]) {
-  heap.splice_data(object, heap.data(object).size, 0, data)
-}
+import ./helpers { append, links_of, packed_hex, root_of }
 
 test "references and links lead to an object's new data" {
   var heap = TinyHeap.new(4096)
@@ -116,10 +111,6 @@ test "data that no heap could hold is refused" {
   expect heap.used() == 65_535
 }
 
-fn links_of(heap: TinyHeap, object: Ref) -> List<Ref?> {
-  List.filled_by(heap.link_count(object), slot => heap.link(object, slot))
-}
-
 test "links are inserted and removed, and the later ones keep their targets" {
   var heap = TinyHeap.new(4096)
   a = heap.add("A")
@@ -134,7 +125,7 @@ test "links are inserted and removed, and the later ones keep their targets" {
   expect links_of(heap, root) == [none, c, b] and heap.data(root) == "r".bytes
 
   if each(true, false) { heap = TinyHeap.load(heap.image(), 4096) }
-  expect codec.hex(heap.collect().heap.image()) == "00040009000001420143617277726f"
+  expect packed_hex(heap) == "00040009000001420143617277726f"
 }
 
 test "an invalid splice is refused for its first fault, and changes nothing" {
