@@ -5,7 +5,7 @@ import ./tests/session { Session }
 test "an edited heap loads back with the same memory" (seed: u32) {
   var rng = random.new(seed), session = Session.new(each(60, 500, 4096))
   for _ in 0..10 {
-    for _ in 0..session.heap.capacity() / 60 + 5 { session.edit_at_random(edit rng) }
+    for _ in 0..session.heap.capacity() / 60 + 5 { session.edit_at_random(edit rng, :basic) }
     expect TinyHeap.load(session.heap.image(), session.heap.capacity()).block == session.heap.block
   }
 }

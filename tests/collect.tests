@@ -92,7 +92,7 @@ test "a dropped object is told from a deleted one, and from an earlier collectio
 test "every link reaches the same object, through rounds of edits and collections" (seed: u32) {
   var rng = random.new(seed), session = Session.new(each(60, 500, 4096))
   for _ in 0..3 {
-    for _ in 0..session.heap.capacity() / 10 { session.edit_at_random(edit rng) }
+    for _ in 0..session.heap.capacity() / 10 { session.edit_at_random(edit rng, :basic) }
     if session.collect() is none { continue }
     expect TinyHeap.load(session.heap.image(), session.heap.capacity()) succeeds
     expect session.heap.collect().heap.image() == session.heap.image()

@@ -2,38 +2,27 @@
 import random
 import shortlinks { NoRoom, Order, TinyHeap }
 import ./helpers { zeros }
-import ./session { Session }
+import ./session { Mix, Session }
 
 const largest = 65_535
 
 test "the largest heap agrees with the plain versions, as it's edited, saved and collected" {
   set_time_limit(120s)
+  mix = each(Mix.all)
   var rng = random.new(each(0..3)), session = Session.new(largest)
+
+  // Checking a delete reads every link, so deletes wait until the heap is full.
+  filling = if mix.has_deletes { Mix.splicing } else { mix }
   for _ in 0..2 {
-    while session.heap.used() < largest - 10 { session.edit_at_random(edit rng) }
+    while session.heap.used() < largest - 10 { session.edit_at_random(edit rng, filling) }
+    if mix.has_deletes {
+      for _ in 0..1000 { session.edit_at_random(edit rng, mix) }
+    }
+
     session.expect_agreement()
-    expect TinyHeap.load(session.heap.image(), largest).image() == session.heap.image()
+    session.expect_to_load_back()
     _ = session.collect()
   }
-}
-
-test "the largest heap agrees with the plain versions as it's spliced" {
-  set_time_limit(120s)
-  var rng = random.new(each(0..3)), session = Session.new(largest)
-  while session.heap.used() < largest - 10 { session.edit_or_splice_at_random(edit rng) }
-  session.expect_agreement()
-  session.expect_to_load_back()
-  _ = session.collect()
-}
-
-test "the largest heap agrees with the plain versions as its objects are deleted" {
-  set_time_limit(120s)
-  var rng = random.new(each(0..3)), session = Session.new(largest)
-  while session.heap.used() < largest - 10 { session.edit_or_splice_at_random(edit rng) }
-  for _ in 0..1000 { session.edit_splice_or_delete_at_random(edit rng) }
-  session.expect_agreement()
-  session.expect_to_load_back()
-  _ = session.collect()
 }
 
 test "the largest crowded heaps agree with the plain collector" {

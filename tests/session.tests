@@ -124,6 +124,12 @@ pub fn Session.splice_links(edit self, object: Int, slot: Int, remove_count: Int
   _ = @splice(object, after, room, (edit heap) => heap.splice_links(ref, slot, remove_count, refs))
 }
 
+pub fn Session.empty_every_link(edit self) {
+  for object in 0..@objects.size {
+    for slot in 0..@objects[object].links.size { @set_link(object, slot, none) }
+  }
+}
+
 pub fn Session.delete(edit self, object: Int) {
   before = @heap
   link_cells = @count_cells_of_links_touching(object)
@@ -167,13 +173,28 @@ fn Session.count_cells_of_links_touching(self, object: Int) -> Int {
 
 fn Session.ref_to(self, object: Int?) -> Ref? { @refs[try object] }
 
-// An edit may only be refused for lack of room, and then it has to change nothing.
-pub fn Session.edit_at_random(edit self, edit rng: random.Rng) {
-  before = @heap
-  @try_an_edit(edit rng) catch e { expect e == :full and @heap == before }
+// Which edits a random session draws. Every mix adds objects, and sets data, links and the root.
+pub table Mix | has_splices: Bool | has_deletes: Bool {
+  basic       | false             | false
+  splicing    | true              | false
+  deleting    | true              | true
 }
 
-fn Session.try_an_edit(edit self, edit rng: random.Rng) {
+// Where the mix has them, a fifth of the edits are deletes, and half of the rest are splices.
+pub fn Session.edit_at_random(edit self, edit rng: random.Rng, mix: Mix) {
+  if mix.has_deletes and rng.chance(0.2) and @pick_target(edit rng) is some(object) {
+    // This favors the last objects, since their room can be used again.
+    @delete(if rng.chance(0.3) { @objects.size - 1 } else { object })
+  } else if mix.has_splices and not @objects.is_empty() and not rng.chance(0.5) {
+    @splice_at_random(edit rng)
+  } else {
+    // An edit may only be refused for lack of room, and then it has to change nothing.
+    before = @heap
+    @add_or_set_at_random(edit rng) catch e { expect e == :full and @heap == before }
+  }
+}
+
+fn Session.add_or_set_at_random(edit self, edit rng: random.Rng) {
   kind = rng.below(10)
   if kind < 4 or @objects.is_empty() {
     data = rng.bytes(rng.below(if rng.chance(0.1) { 200 } else { 8 }))
@@ -195,10 +216,8 @@ fn Session.try_an_edit(edit self, edit rng: random.Rng) {
   }
 }
 
-// Half of these are splices, which favor the object that's being recorded.
-pub fn Session.edit_or_splice_at_random(edit self, edit rng: random.Rng) {
-  if @objects.is_empty() or rng.chance(0.5) { return @edit_at_random(edit rng) }
-
+// This favors the object that's being recorded.
+fn Session.splice_at_random(edit self, edit rng: random.Rng) {
   object = if @recording is some(last) and rng.chance(0.5) {
     last
   } else {
@@ -214,15 +233,6 @@ pub fn Session.edit_or_splice_at_random(edit self, edit rng: random.Rng) {
     @splice_data(object, start, removed, rng.bytes(inserted))
   } else {
     @splice_links(object, start, removed, List.filled_by(inserted, _ => @pick_target(edit rng)))
-  }
-}
-
-// A fifth of these are deletes, which favor the last objects, since their room can be used again.
-pub fn Session.edit_splice_or_delete_at_random(edit self, edit rng: random.Rng) {
-  if rng.chance(0.2) and @pick_target(edit rng) is some(object) {
-    @delete(if rng.chance(0.3) { @objects.size - 1 } else { object })
-  } else {
-    @edit_or_splice_at_random(edit rng)
   }
 }
 
@@ -270,6 +280,7 @@ pub fn Session.expect_agreement(self) {
 // Loads the heap's image, and walks it from the root beside the plain objects.
 pub fn Session.expect_to_load_back(self) {
   loaded = TinyHeap.load(@heap.image(), @heap.capacity())
+  expect loaded.image() == @heap.image()
   expect loaded.used() == @heap.used() and loaded.relay_count() == @heap.relay_count()
   var found = Map<Int, Ref>(), pending: List<(Int?, Ref?)> = [(@root, loaded.root())]
   while pending.pop() is some((object, target)) {
