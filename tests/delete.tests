@@ -1,5 +1,5 @@
 import shortlinks { Ref, TinyHeap }
-import ./helpers { links_of, packed_hex }
+import ./helpers { image_hex, links_of, packed_hex }
 
 test "every link to a deleted object is emptied, and it can't be deleted again" {
   var heap = TinyHeap.new(4096)
@@ -101,4 +101,29 @@ test "20,000 links of every width are emptied" {
   for slot in [0, 200, 19_999] { expect heap.link(root, slot) is none }
   packed = heap.collect().heap
   expect packed.used() == 20_005 and packed.image()[11..] == List.filled(20_000, u8(0x77))
+}
+
+test "a move, a removal and a delete each leave a gap of zeros" {
+  var heap = TinyHeap.new(4096)
+  root = heap.add("r", [heap.add("A"), none])
+  heap.set_root(root)
+  b = heap.add("B")
+
+  heap.splice_links(root, 2, 0, [b])
+  expect image_hex(heap) == "0002000d0001014100000000014261726d777100020008"
+  heap.splice_links(root, 0, 1)
+  heap.delete(b)
+  expect image_hex(heap) == "0002000c000101410000000000004172777700020008"
+}
+
+test "deleting the last two objects only frees the room of the last one at once" {
+  var heap = TinyHeap.new(4096)
+  a = heap.add("a".repeat(100))
+  b = heap.add("b".repeat(100))
+  expect heap.used() == 210
+
+  heap.delete(b)
+  expect heap.used() == 106
+  heap.delete(a)
+  expect heap.used() == 106 and heap.collect().bytes_saved == 106
 }

@@ -1,5 +1,5 @@
 // Adding objects, and setting their data and links.
-import shortlinks { Ref, TinyHeap }
+import shortlinks { Ref, Refusal, TinyHeap }
 import ./helpers { expect_stale, root_of, zeros }
 
 test "an object reads back as it was added" {
@@ -108,4 +108,14 @@ test "a full heap sets a link that reaches its target, whatever its width" {
     heap.set_link(source, 0, target)
     expect heap.link(source, 0) == target and heap.relay_count() == 0
   }
+}
+
+fn text_of(refusal: Refusal) -> Text { "{refusal}" }
+
+test text_of {
+  :full         => "the heap has no room for this edit"
+  :stale_ref    => "the reference is to a deleted object, from before a collection or from another heap"
+  :no_such_link => "the object has no link with that number"
+  :outside_data => "the bytes don't lie within the object's data"
+  :dropped      => "the collection dropped the object, since the root didn't reach it"
 }

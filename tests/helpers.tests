@@ -10,7 +10,9 @@ pub fn links_of(heap: TinyHeap, object: Ref) -> List<Ref?> {
   List.filled_by(heap.link_count(object), slot => heap.link(object, slot))
 }
 
-pub fn packed_hex(heap: TinyHeap) -> Text { codec.hex(heap.collect().heap.image()) }
+pub fn image_hex(heap: TinyHeap) -> Text { codec.hex(heap.image()) }
+
+pub fn packed_hex(heap: TinyHeap) -> Text { image_hex(heap.collect().heap) }
 
 pub fn append(edit heap: TinyHeap, object: Ref, data: [u8]) {
   heap.splice_data(object, heap.data(object).size, 0, data)

@@ -1,4 +1,5 @@
-import shortlinks { TinyHeap }
+import codec
+import shortlinks { Capacity, TinyHeap }
 import ./helpers { root_of }
 
 // An object at address 0 with two links, one at 3 with no links, and a relay cell for the link
@@ -102,4 +103,19 @@ test "a stub's cell has to lead to contents of its own" {
 
   // Moved contents can't be a stub themselves.
   expect TinyHeap.load(image_with_cells([(0, 2), (2, 5), (7, 1)]), 100) fails :bad_link(7)
+}
+
+fn problem_with(hex: Str, capacity: Capacity) -> Text {
+  image = codec.from_hex(hex) else panic("each image is in hex")
+  _ = TinyHeap.load(image, capacity) catch problem { return "{problem}" }
+  "none"
+}
+
+test problem_with {
+  "00", 4096                     => "the image isn't the size that it says it is"
+  "00000001000000", 0            => "the image doesn't fit the heap's capacity"
+  "00010001000000", 4096         => "the root isn't an object"
+  "0000000200000001", 4096       => "the object at address 1 runs past the end"
+  "0000000200002078", 4096       => "the link at address 1 doesn't lead to an object"
+  "0000000100010000000000", 4096 => "a relay cell belongs to no link"
 }

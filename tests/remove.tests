@@ -1,7 +1,7 @@
 // Splices that insert nothing, of objects that have links.
 import random
 import shortlinks { Ref, TinyHeap }
-import ./helpers { links_of, packed_hex }
+import ./helpers { append, image_hex, links_of, packed_hex }
 import ./session { Session }
 
 test "an object that takes over half the heap can lose a link and a byte" {
@@ -143,4 +143,48 @@ test "the largest object that has a link can lose it, or a byte" {
   root = heap.add("d".repeat(65_529), [none])
   if each(true, false) { heap.splice_links(root, 0, 1) } else { heap.splice_data(root, 0, 1) }
   expect heap.used() == 65_534 and heap.data(root).size + heap.link_count(root) == 65_529
+}
+
+test "a removal keeps a long header, and the next insertion narrows it" {
+  var heap = TinyHeap.new(4096)
+  root = heap.add("r", List<Ref?>.filled(8, none))
+  heap.set_root(root)
+
+  heap.splice_links(root, 0, 8)
+  expect image_hex(heap) == "000000060000ff0000000172"
+  append(edit heap, root, "s")
+  expect image_hex(heap) == "000000030000027273"
+}
+
+test "a link that a removal brings within reach keeps its cell until it's set again" {
+  var heap = TinyHeap.new(4096)
+  target = heap.add("T")
+  _ = heap.add("f".repeat(100))
+  root = heap.add("d".repeat(20), [none])
+  heap.set_root(root)
+  heap.set_link(root, 0, target)
+  expect heap.used() == 133 and heap.relay_count() == 1
+
+  heap.splice_data(root, 0, 20)
+  expect heap.used() == 113 and heap.relay_count() == 1
+  heap.set_link(root, 0, target)
+  expect heap.used() == 109 and heap.relay_count() == 0
+}
+
+test "the cell that a removal would give back doesn't count as free" {
+  var heap = TinyHeap.new(131)
+  root = heap.add("r", [none, none])
+  heap.set_root(root)
+  _ = heap.add("f".repeat(112))
+  near = heap.add("T")
+  heap.set_link(root, 0, heap.add("U"))
+  heap.set_link(root, 1, near)
+  expect heap.used() == 129 and heap.relay_count() == 1
+
+  before = heap
+  expect heap.splice_links(root, 0, 1) fails :full and heap == before
+
+  heap.set_link(root, 0, none)
+  heap.splice_links(root, 0, 1)
+  expect heap.used() == 129 and heap.relay_count() == 1 and links_of(heap, root) == [near]
 }

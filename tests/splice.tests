@@ -1,6 +1,5 @@
-import codec
 import shortlinks { NoRoom, Ref, TinyHeap }
-import ./helpers { append, links_of, packed_hex, root_of }
+import ./helpers { append, image_hex, links_of, packed_hex, root_of }
 
 test "references and links lead to an object's new data" {
   var heap = TinyHeap.new(4096)
@@ -14,7 +13,7 @@ test "references and links lead to an object's new data" {
 
   packed = heap.collect()
   expect packed.order == :current and packed.heap.used() == 14
-  expect codec.hex(packed.heap.image()) == "0006000e00000568656c6c6f64626173656c776a"
+  expect image_hex(packed.heap) == "0006000e00000568656c6c6f64626173656c776a"
 }
 
 test "a full heap can't lengthen an object, but can overwrite or shorten it" {
@@ -197,4 +196,30 @@ test "more links than any heap could hold are refused" {
 
   heap.splice_links(layer, 0, 0, List<Ref?>.filled(65_530, none))
   expect heap.used() == 65_535 and heap.link_count(layer) == 65_530
+}
+
+test "links are laid out alike, whether they're added or spliced in" {
+  var heap = TinyHeap.new(4096)
+  a = heap.add("A")
+  _ = heap.add("f".repeat(1925))
+  b = heap.add("B")
+  _ = heap.add("g".repeat(108))
+  var spliced = copy heap
+
+  heap.set_root(heap.add([], [a, b, b, a, none]))
+  expect heap.used() == 2059 and image_hex(heap).ends_with("a0fef800f589f587fef7f977")
+
+  spliced.set_root(spliced.add([]))
+  spliced.splice_links(root_of(spliced), 0, 0, [a, b, b, a, none])
+  expect spliced.image() == heap.image()
+}
+
+test "two macros that are recorded by turns fill 4 KB after 121 keys" {
+  var heap = TinyHeap.new(4096)
+  macros = [heap.add([]), heap.add([])]
+  for key in 0..121 { append(edit heap, macros[key % 2], "k") }
+
+  expect append(edit heap, macros[1], "k") fails :full
+  expect heap.data(macros[0]).size == 61 and heap.data(macros[1]).size == 60
+  expect heap.used() == 4088 and heap.relay_count() == 2
 }
