@@ -2,13 +2,14 @@
 // top.
 //
 // A link can't grow where it is, so one that's too narrow for a new target is marked as relayed,
-// and the target goes in a relay cell. A cell holds the address of its link and then that of the
-// target, in two bytes each, big-endian. The cells are sorted by their links' addresses.
+// and the target goes in a relay cell.
 //
 // An object keeps its address until it's collected, but its contents can move to a higher one. It
 // then leaves a stub, which is a zero byte that acts as a relayed link: its cell leads to the
 // contents. The root, links and references all still lead to the stub. A zero byte with no cell is
 // just the header of an empty object.
+part cells
+part cells_proofs
 part close_up
 part close_up_proofs
 part contents
@@ -27,7 +28,6 @@ pub type Capacity = Int where 0 <= it <= link.long_reach
 
 pub type Address = u16
 
-pub const cell_size = 4
 const stub = 0
 
 // Where the parts of one object are. Its data ends where its links start.
@@ -62,8 +62,6 @@ pub fn Block.free(self) -> Size { @cells_start - @objects_end }
 
 pub fn Block.used(self) -> Size { @bytes.size - @free() }
 
-pub fn Block.cell_count(self) -> Size { (@bytes.size - @cells_start) / cell_size }
-
 pub fn Block.has_object(self, address: Address) -> Bool { is_marked(@starts, address) }
 
 pub fn Block.parts(self, object: Address) -> Parts {
@@ -85,8 +83,8 @@ fn Block.follow_stub(self, object: Address) -> Address {
   claim result == @start_of(object)
 
   cell = @find_cell(object)
-  has_moved = cell + cell_size <= @bytes.size and @bytes.load_be16(cell) == object
-  if has_moved { @bytes.load_be16(cell + 2) } else { object }
+  has_moved = cell + cell_size <= @bytes.size and cell_owner(@bytes, cell) == object
+  if has_moved { cell_target(@bytes, cell) } else { object }
 }
 
 // Returns the address of one of an object's links. They vary in width, so this steps over the
@@ -131,7 +129,7 @@ pub fn Block.target(self, at: Size) -> Address? {
   match link.load(@bytes, at) {
     :empty => none
     :direct(distance) => Address(at + distance)
-    :relayed => @bytes.load_be16(@find_cell(at) + 2)
+    :relayed => cell_target(@bytes, @find_cell(at))
   }
 }
 
@@ -314,89 +312,6 @@ fn Block.store_link(edit self, at: Size, width: link.Width, value: Link) {
   claim @cells() == (old self).cells()
 
   link.store(edit @bytes, at, width, value)
-}
-
-fn Block.set_cell(edit self, at: Address, target: Address) {
-  proved require @has_sorted_cells() and @cells().any(cell => cell.link == at)
-  claim @has_sorted_cells() and @bytes[..@objects_end] == (old @bytes)[..@objects_end]
-  claim relayed_target(@cells(), at) == target
-  claim @keeps_other_cells(old self, at)
-
-  spec n = position(@cells(), at)
-  spec before = @cells()
-  @bytes.store_be16(@find_cell(at) + 2, target)
-  proof cell_was_set(before, @cells(), n)
-}
-
-// Returns the address of the first cell whose link is at or after this one, or else the end of the
-// memory.
-fn Block.find_cell(self, at: Size) -> Size {
-  proved require is_in_order(@cells())
-  claim result == @cells_start + cell_size * position(@cells(), at)
-
-  var low = 0, high = @cell_count()
-  while low < high {
-    invariant 0 <= low <= position(@cells(), at) <= high <= @cell_count()
-
-    middle = (low + high) / 2
-    if @bytes.load_be16(@cells_start + middle * cell_size) < at {
-      low = middle + 1
-    } else {
-      high = middle
-    }
-  }
-
-  @cells_start + low * cell_size
-}
-
-fn Block.insert_cell(edit self, at: Address) {
-  proved require @has_sorted_cells() and @free() >= cell_size
-  claim @has_sorted_cells() and @bytes[..@objects_end] == (old @bytes)[..@objects_end]
-  claim @cells().any(cell => cell.link == at) and @cells_start == old @cells_start - cell_size
-  claim @keeps_other_cells(old self, at)
-
-  spec n = position(@cells(), at)
-  spec before = @cells()
-  next = @find_cell(at)
-  @bytes.copy_items(@cells_start, @cells_start - cell_size, next - @cells_start)
-  @bytes.store_be16(next - cell_size, at)
-  @cells_start -= cell_size
-  prove @cells().size == before.size + 1 and @cells()[n].link == at
-  prove every i in 0..n { @cells()[i] == before[i] }
-  prove every i in n..before.size { @cells()[i + 1] == before[i] }
-}
-
-// Gives back the cells of the links in a range of addresses.
-fn Block.remove_cells(edit self, from: Size, to: Size) {
-  proved require @has_sorted_cells() and from <= to
-  claim @has_sorted_cells() and @bytes[..@objects_end] == (old @bytes)[..@objects_end]
-  claim @cells_start >= old @cells_start
-  claim every at: Address {
-    relayed_target(@cells(), at)
-      == if from <= at < to { none } else { relayed_target((old self).cells(), at) }
-  }
-
-  spec before = @cells()
-  spec (low, high) = (position(before, from), position(before, to))
-  first = @find_cell(from)
-
-  // There's usually at most one, so stepping is quicker than another search.
-  var end = first
-  while end + cell_size <= @bytes.size and @bytes.load_be16(end) < to {
-    invariant first <= end <= @cells_start + cell_size * high and (end - first) % cell_size == 0
-
-    end += cell_size
-  }
-
-  prove end == @cells_start + cell_size * high
-  size = end - first
-  @bytes.copy_items(@cells_start, @cells_start + size, first - @cells_start)
-
-  // Free memory is kept at zero, so that heaps with the same contents are equal.
-  @bytes[@cells_start..@cells_start + size].fill(0)
-  @cells_start += size
-  prove every i in 0..low { @cells()[i] == before[i] }
-  prove every i in low..@cells().size { @cells()[i] == before[i + high - low] }
 }
 
 pub fn is_marked(bits: [u64], address: Int) -> Bool {

@@ -133,39 +133,6 @@ fn Block.take_out(edit self, from: Size, gap: Size, end: Size) {
   @bytes[end - gap..end].fill(0)
 }
 
-// No cell is for a byte in the gap, so they stay in order.
-fn Block.move_cells(edit self, from: Size, gap: Size, end: Size) {
-  spec before = (old self).cells()
-  spec low = position(before, from)
-
-  proved require @has_sorted_cells() and from + gap <= end <= @objects_end
-  proved require every at: Address {
-    if from <= at < from + gap { relayed_target(@cells(), at) is none }
-  }
-
-  claim @has_sorted_cells() and @bytes[..@objects_end] == (old @bytes)[..@objects_end]
-  claim has_moved_cells(@cells(), before, from, gap, end)
-  claim never panics
-
-  prove every cell in before { not from <= cell.link < from + gap } by {
-    prove relayed_target(before, cell.link) is not none
-  }
-
-  first = @find_cell(from)
-  for n in 0..(@find_cell(end) - first) / cell_size {
-    invariant every i in 0..before.size {
-      @cells()[i].target == before[i].target
-        and @cells()[i].link == before[i].link - if low <= i < low + n { gap } else { 0 }
-    }
-
-    cell = first + n * cell_size
-    prove @bytes.load_be16(cell) == @cells()[low + n].link == before[low + n].link
-    @bytes.store_be16(cell, Address(@bytes.load_be16(cell) - gap))
-  }
-
-  proof cells_were_moved(before, @cells(), from, gap, end)
-}
-
 // Points these links, which have just moved back by the gap, to where they led before.
 fn Block.aim_links(edit self, first: Size, count: Size, gap: Size) {
   spec before = old self

@@ -1,31 +1,6 @@
 // The terms and lemmas for proving what closing up an object does.
 part of block
 
-// Whether the cells for the gap's bytes are gone, and the later ones up to the end have moved back.
-spec fn has_moved_cells(cells: [Cell], before: [Cell], from: Int, gap: Int, end: Int) -> Bool {
-  every at: Address {
-    relayed_target(cells, at)
-      == if from <= at < end - gap {
-        relayed_target(before, at + gap)
-      } else if from <= at < end {
-        none
-      } else {
-        relayed_target(before, at)
-      }
-  }
-}
-
-proof fn cells_were_moved(before: [Cell], after: [Cell], from: Int, gap: Int, end: Int) {
-  require is_in_order(before), after.size == before.size, gap >= 0, from + gap <= end
-  require every i, cell in before {
-    not from <= cell.link < from + gap
-      and after[i].target == cell.target
-      and after[i].link == cell.link - if from <= cell.link < end { gap } else { 0 }
-  }
-
-  claim is_in_order(after) and has_moved_cells(after, before, from, gap, end)
-}
-
 // Where the link at this address led before it moved back by the gap.
 spec fn Block.led_to(self, at: Int, gap: Int) -> Address? {
   :direct(distance) = link_at(@bytes, at) else return @leads_to(at)

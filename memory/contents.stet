@@ -98,10 +98,6 @@ spec fn Block.covers(self, object: Address, at: Int) -> Bool {
   @start_of(object) <= at < @end_of(object)
 }
 
-spec fn Block.has_sorted_cells(self) -> Bool {
-  (@bytes.size - @cells_start) % cell_size == 0 and is_in_order(@cells())
-}
-
 spec fn Block.leads_to(self, at: Int) -> Address? {
   match link_at(@bytes, at) {
     :empty => none
@@ -190,38 +186,4 @@ spec fn width_at(bytes: [u8], at: Int) -> Int { link.width_of(bytes.get(at) else
 spec fn link_at(bytes: [u8], at: Int) -> Link {
   end = at + width_at(bytes, at)
   if 0 <= at and end <= bytes.size { link.load(bytes[at..end], 0) } else { :empty }
-}
-
-spec data Cell { link: Address, target: Address }
-
-spec fn Block.cells(self) -> [Cell] { cells_in(@bytes[@cells_start..]) }
-
-spec fn cells_in(bytes: [u8]) -> [Cell] {
-  opaque
-
-  claim result.size == bytes.size / cell_size
-  claim every n in 0..result.size {
-    result[n].link == bytes.load_be16(n * cell_size)
-      and result[n].target == bytes.load_be16(n * cell_size + 2)
-  }
-
-  range_list(0, bytes.size / cell_size).map(n => Cell {
-    link: bytes.load_be16(n * cell_size),
-    target: bytes.load_be16(n * cell_size + 2),
-  })
-}
-
-spec fn is_in_order(cells: [Cell]) -> Bool {
-  every j in 0..cells.size {
-    every i in 0..j { cells[i].link <= cells[j].link }
-  }
-}
-
-spec fn relayed_target(cells: [Cell], at: Int) -> Address? {
-  if cells.find_where(cell => cell.link == at) is some(n) { cells[n].target } else { none }
-}
-
-// Where the cell for the link at this address is, or would go.
-spec fn position(cells: [Cell], at: Int) -> Int {
-  cells.find_where(cell => cell.link >= at) else cells.size
 }

@@ -132,8 +132,8 @@ fn unmark_moved_contents(objects: [u8], cells: [u8], edit starts: [u64]) fails B
   for n in 0..cells.size / cell_size {
     invariant have_own_contents(objects, cells_in(cells)[..n], old starts, starts)
 
-    object = cells.load_be16(n * cell_size)
-    start = cells.load_be16(n * cell_size + 2)
+    object = cell_owner(cells, n * cell_size)
+    start = cell_target(cells, n * cell_size)
     if not is_marked(starts, object) { continue }
     if objects[object] != stub or start <= object or not is_marked(starts, start) {
       fail :spare_relay_cell
@@ -149,7 +149,7 @@ fn check_links(objects: [u8], links: [Size], cells: [u8], starts: [u64]) fails B
   proved require every at in links { holds_link(objects, at) }
   proved require cells.size % cell_size == 0
   claim if succeeds {
-    every each in cells_in(cells) { each.link < objects.size or is_marked(starts, each.link) }
+    every each in cells_in(cells) { each.owner < objects.size or is_marked(starts, each.owner) }
   }
 
   claim if succeeds {
@@ -161,15 +161,15 @@ fn check_links(objects: [u8], links: [Size], cells: [u8], starts: [u64]) fails B
     spec owned = cells_in(cells)[..cell / cell_size]
 
     invariant 0 <= cell <= cells.size and cell % cell_size == 0
-    invariant every each in owned { each.link < objects.size or is_marked(starts, each.link) }
+    invariant every each in owned { each.owner < objects.size or is_marked(starts, each.owner) }
 
     match link.load(objects, at) {
       :empty => {}
       :direct(distance) => if not is_marked(starts, at + distance) { fail :bad_link(at) }
       :relayed => {
         cell = skip_stubs(cells, cell, starts)
-        if cell + cell_size > cells.size or cells.load_be16(cell) != at { fail :bad_link(at) }
-        if not is_marked(starts, cells.load_be16(cell + 2)) { fail :bad_link(at) }
+        if cell + cell_size > cells.size or cell_owner(cells, cell) != at { fail :bad_link(at) }
+        if not is_marked(starts, cell_target(cells, cell)) { fail :bad_link(at) }
         cell += cell_size
       }
     }
@@ -183,23 +183,23 @@ fn skip_stubs(cells: [u8], from: Size, starts: [u64]) -> Size {
   proved require from <= cells.size and from % cell_size == 0 and cells.size % cell_size == 0
   claim from <= result <= cells.size and result % cell_size == 0
   claim every n in from / cell_size..result / cell_size {
-    is_marked(starts, cells_in(cells)[n].link)
+    is_marked(starts, cells_in(cells)[n].owner)
   }
 
   var cell = from
-  while cell + cell_size <= cells.size and is_marked(starts, cells.load_be16(cell)) {
+  while cell + cell_size <= cells.size and is_marked(starts, cell_owner(cells, cell)) {
     cell += cell_size
   }
 
   cell
 }
 
-// Whether the cells are in order, and no two are for the same address.
+// Whether the cells are in order, and no two have the same owner.
 fn are_rising(cells: [u8]) -> Bool {
   claim if result { has_no_repeats(cells_in(cells)) }
 
   for n in 1..cells.size / cell_size {
-    if cells.load_be16((n - 1) * cell_size) >= cells.load_be16(n * cell_size) { return false }
+    if cell_owner(cells, (n - 1) * cell_size) >= cell_owner(cells, n * cell_size) { return false }
   }
 
   true
@@ -222,13 +222,13 @@ spec fn have_own_contents(objects: [u8], cells: [Cell], scanned: [u64], starts: 
     if is_marked(starts, address) { is_marked(scanned, address) }
   })
     and every n, cell in cells {
-      if is_marked(starts, cell.link) {
-        objects.get(cell.link) == stub
-          and cell.link < cell.target
+      if is_marked(starts, cell.owner) {
+        objects.get(cell.owner) == stub
+          and cell.owner < cell.target
           and is_marked(scanned, cell.target)
           and not is_marked(starts, cell.target)
           and every earlier in 0..n {
-            if is_marked(starts, cells[earlier].link) { cells[earlier].target != cell.target }
+            if is_marked(starts, cells[earlier].owner) { cells[earlier].target != cell.target }
           }
       }
     }
@@ -236,7 +236,7 @@ spec fn have_own_contents(objects: [u8], cells: [Cell], scanned: [u64], starts: 
 
 spec fn has_no_repeats(cells: [Cell]) -> Bool {
   every j in 0..cells.size {
-    every i in 0..j { cells[i].link < cells[j].link }
+    every i in 0..j { cells[i].owner < cells[j].owner }
   }
 }
 
@@ -265,6 +265,6 @@ spec fn is_checked(objects: [u8], cells: [Cell], starts: [u64], at: Size) -> Boo
   match link_at(objects, at) {
     :empty => true
     :direct(distance) => -65_536 < distance < 65_536 and is_marked(starts, at + distance)
-    :relayed => any cell in cells { cell.link == at and is_marked(starts, cell.target) }
+    :relayed => any cell in cells { cell.owner == at and is_marked(starts, cell.target) }
   }
 }

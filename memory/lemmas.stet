@@ -57,24 +57,6 @@ proof fn link_is_kept(before: [u8], after: [u8], at: Int) {
   claim width_at(after, at) == width_at(before, at) and link_at(after, at) == link_at(before, at)
 }
 
-spec fn agree_except(cells: [Cell], others: [Cell], at: Int) -> Bool {
-  every other: Address {
-    other == at or relayed_target(cells, other) == relayed_target(others, other)
-  }
-}
-
-spec fn Block.keeps_other_cells(self, before: Block, at: Int) -> Bool {
-  agree_except(@cells(), before.cells(), at)
-}
-
-proof fn cell_was_set(before: [Cell], after: [Cell], n: Int) {
-  require is_in_order(before), 0 <= n < before.size, after.size == before.size
-  require n == position(before, before[n].link), after[n].link == before[n].link
-  require every i in 0..before.size { i == n or after[i] == before[i] }
-  claim is_in_order(after) and agree_except(after, before, after[n].link)
-  claim relayed_target(after, after[n].link) == after[n].target
-}
-
 // Whether the two differ only in the link at this address, which keeps its width, and in its cell.
 spec fn Block.changes_one_link(self, before: Block, at: Int) -> Bool {
   @has_same_frame(before)
@@ -317,12 +299,12 @@ proof fn checked_block_is_sound(block: Block, objects: [u8], scanned: [u64], lin
   require are_apart(objects, scanned, objects.size), lists_every_link(objects, scanned, links)
   require has_no_repeats(block.cells()),
     have_own_contents(objects, block.cells(), scanned, block.starts)
-  require every cell in block.cells() { cell.link < objects.size or block.has_object(cell.link) }
+  require every cell in block.cells() { cell.owner < objects.size or block.has_object(cell.owner) }
   require every at in links { is_checked(objects, block.cells(), block.starts, at) }
   claim block.is_sound()
 
   prove not block.has_object(nowhere)
-  prove every cell in block.cells() { relayed_target(block.cells(), cell.link) == cell.target }
+  prove every cell in block.cells() { relayed_target(block.cells(), cell.owner) == cell.target }
   prove every start: Address {
     if is_marked(scanned, start) {
       has_same_shape(objects, block.bytes, start)
