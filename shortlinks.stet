@@ -9,7 +9,8 @@ import ./collector/graph { Graph, no_object }
 import ./collector/layout { Layout, Lineup }
 import ./collector/order { arrange }
 import ./collector/pack { Moves }
-import ./memory/block { Address, Block, Cut, is_marked }
+import ./memory/block { Address, Block, Cut }
+import ./memory/marks { is_marked }
 import ./memory/stamps { Stamp, Stamps }
 
 // A heap's size in bytes, which is at most 65,535 because that's how far a link can reach.
