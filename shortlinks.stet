@@ -164,7 +164,7 @@ pub fn TinyHeap.add(edit self, data: [u8], links: [Ref?] = []) -> Ref fails Refu
   }
 
   prove every other: Ref { other == @ref_to(address) or @keeps(before, other) } by {
-    if before.has(other) { links_are_kept(before, self, other) }
+    if before.has(other) { linked_refs_are_kept(before, self, other) }
   }
 
   @ref_to(address)

@@ -44,9 +44,8 @@ spec fn is_range(start: Int, count: Int, size: Int) -> Bool {
   start >= 0 and count >= 0 and start + count <= size
 }
 
-// Whether the object has no links, and can be lengthened where it is.
 spec fn TinyHeap.is_recording(self, object: Ref) -> Bool {
-  @has(object) and @block.can_extend(object.address)
+  @has(object) and @block.is_recording(object.address)
 }
 
 spec fn TinyHeap.keeps_recording(self, before: TinyHeap) -> Bool {
@@ -91,7 +90,9 @@ proof fn object_has_moved(packed: Packed, before: TinyHeap, object: Ref) {
   claim packed.has_moved(before, object)
 }
 
-proof fn links_are_kept(before: TinyHeap, after: TinyHeap, object: Ref) {
+// An object's links give the same references if they lead to the same addresses, and no stamp
+// changed.
+proof fn linked_refs_are_kept(before: TinyHeap, after: TinyHeap, object: Ref) {
   require before.has(object), after.block.keeps(before.block, object.address)
   require every other: Address {
     if before.block.has_object(other) { after.ref_to(other) == before.ref_to(other) }

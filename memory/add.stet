@@ -79,7 +79,7 @@ pub fn Block.add(
       width_at(@bytes, planned[n]) == width_at(earlier, planned[n])
         and link_at(@bytes, planned[n]) == link_at(earlier, planned[n])
     } by {
-      link_is_kept(earlier, @bytes, planned[n])
+      link_value_is_kept(earlier, @bytes, planned[n])
     }
 
     at += value.narrowest_width()
@@ -93,4 +93,37 @@ pub fn Block.add(
   proof links_are_where_planned(@bytes, links_start, planned)
   proof object_was_added(before, self, Address(start))
   Address(start)
+}
+
+proof fn object_was_added(before: Block, after: Block, object: Address) {
+  require before.is_well_formed(), object == before.objects_end
+  require after.objects_end == end_address(after.bytes, object)
+  require after.cells_start == before.cells_start, after.bytes.size == before.bytes.size
+  require after.starts.size == before.starts.size
+  require every other: Address {
+    after.has_object(other) == (other == object or before.has_object(other))
+  }
+
+  require every i in 0..after.bytes.size {
+    object <= i < after.objects_end or after.bytes[i] == before.bytes[i]
+  }
+
+  claim after.is_well_formed()
+    and not before.has_object(object)
+    and after.start_of(object) == object
+  claim every other: Address { other == object or after.keeps(before, other) }
+
+  prove after.cells() == before.cells() and after.start_of(object) == object
+  prove every other: Address {
+    if before.has_object(other) {
+      other < object
+        and after.start_of(other) == before.start_of(other)
+        and after.end_of(other) == before.end_of(other)
+        and after.data_of(other) == before.data_of(other)
+        and after.links_of(other) == before.links_of(other)
+        and after.is_in_place(other)
+    }
+  } by {
+    object_is_kept(before, after, other)
+  }
 }

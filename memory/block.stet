@@ -19,6 +19,7 @@ part contents
 part delete
 part delete_proofs
 part image
+part image_proofs
 part lemmas
 part set
 part splice

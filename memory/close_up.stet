@@ -74,7 +74,7 @@ pub fn Block.close_up(edit self, object: Address, data_cut: Cut, link_cut: Cut) 
 
   @aim_links(later - gap, later_count, gap)
   spec aimed = self
-  proof aimed_links_stay(shifted, aimed, later - gap, later_count, gap)
+  proof aiming_moves_no_link(shifted, aimed, later - gap, later_count, gap)
   if end == @objects_end { @objects_end = end - gap }
 
   prove @cells() == aimed.cells() and @bytes == aimed.bytes
@@ -163,8 +163,8 @@ fn Block.aim_links(edit self, first: Size, count: Size, gap: Size) {
     spec earlier = self
     proof links_are_apart(before.bytes, first, slot + 1, count)
     proof pushed_out_rises(before.bytes, first, slot + 1, count, gap)
-    proof target_is_kept(before, self, at)
-    proof link_is_kept(before.bytes, @bytes, at)
+    proof link_target_is_kept(before, self, at)
+    proof link_value_is_kept(before.bytes, @bytes, at)
     if link.load(@bytes, at) is :direct(distance) {
       _ = @set_target(Address(at), Address(at + gap + distance))
     }

@@ -107,7 +107,7 @@ proof fn links_were_joined(before: Block, after: Block, object: Address, cut: Cu
   }
 }
 
-proof fn aimed_links_stay(before: Block, after: Block, first: Int, count: Int, gap: Int) {
+proof fn aiming_moves_no_link(before: Block, after: Block, first: Int, count: Int, gap: Int) {
   require count >= 0, after.has_aimed(before, first, count, gap)
   claim every slot in 0..=count {
     past_links(after.bytes, first, slot) == past_links(before.bytes, first, slot)

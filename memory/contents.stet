@@ -58,6 +58,35 @@ pub spec fn Block.keeps_body(self, before: Block, object: Address) -> Bool {
     and @data_of(object) == before.data_of(object)
 }
 
+// Whether no object has this address, and none can get it. Objects are only added at the end, and
+// the end only falls back into an object's contents.
+pub spec fn Block.is_retired(self, address: Address) -> Bool {
+  address < @objects_end and not @has_object(address) and every object: Address {
+    if @has_object(object) { not @covers(object, address) }
+  }
+}
+
+pub spec fn Block.keeps_retired(self, before: Block) -> Bool {
+  opaque
+
+  every address: Address {
+    if before.is_retired(address) { @is_retired(address) }
+  }
+}
+
+// Whether the object ends where the free space starts.
+pub spec fn Block.is_last(self, object: Address) -> Bool { @end_of(object) == @objects_end }
+
+// Whether the object can be lengthened where it is, as a macro is while it's being recorded. It has
+// no links, and ends where the free space starts.
+pub spec fn Block.is_recording(self, object: Address) -> Bool {
+  @links_of(object).is_empty()
+    and @start_of(object) + unlinked_size(@data_of(object).size) == @objects_end
+}
+
+// The size of an object that has no links, with its header.
+pub spec fn unlinked_size(data_size: Int) -> Int { header.size_for(0, data_size) + data_size }
+
 // The root and every link are empty, or lead to an object.
 pub spec fn Block.is_sound(self) -> Bool {
   @is_well_formed() and @is_target(@root) and every object: Address {

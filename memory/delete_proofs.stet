@@ -6,25 +6,6 @@ pub spec fn emptied(links: [Address?], object: Address) -> [Address?] {
   links.map(target => if target == object { none } else { target })
 }
 
-// Whether the object ends where the free space starts.
-pub spec fn Block.is_last(self, object: Address) -> Bool { @end_of(object) == @objects_end }
-
-// Whether no object has this address, and none can get it. Objects are only added at the end, and
-// the end only falls back into an object's contents.
-pub spec fn Block.is_retired(self, address: Address) -> Bool {
-  address < @objects_end and not @has_object(address) and every object: Address {
-    if @has_object(object) { not @covers(object, address) }
-  }
-}
-
-pub spec fn Block.keeps_retired(self, before: Block) -> Bool {
-  opaque
-
-  every address: Address {
-    if before.is_retired(address) { @is_retired(address) }
-  }
-}
-
 // Whether the root or any object's link leads to this one.
 spec fn Block.has_link_to(self, object: Address) -> Bool {
   @root == object or any source: Address { @has_object(source) and @links_of(source).has(object) }

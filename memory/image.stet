@@ -204,67 +204,3 @@ fn are_rising(cells: [u8]) -> Bool {
 
   true
 }
-
-spec fn are_apart(bytes: [u8], starts: [u64], objects_end: Int) -> Bool {
-  every object: Address {
-    if is_marked(starts, object) {
-      end_address(bytes, object) <= objects_end and every other: Address {
-        if is_marked(starts, other) and object < other { end_address(bytes, object) <= other }
-      }
-    }
-  }
-}
-
-// Whether each of these cells that's an object's leads from a stub to something that was scanned,
-// and that's no other object's.
-spec fn have_own_contents(objects: [u8], cells: [Cell], scanned: [u64], starts: [u64]) -> Bool {
-  (every address: Address {
-    if is_marked(starts, address) { is_marked(scanned, address) }
-  })
-    and every n, cell in cells {
-      if is_marked(starts, cell.owner) {
-        objects.get(cell.owner) == stub
-          and cell.owner < cell.target
-          and is_marked(scanned, cell.target)
-          and not is_marked(starts, cell.target)
-          and every earlier in 0..n {
-            if is_marked(starts, cells[earlier].owner) { cells[earlier].target != cell.target }
-          }
-      }
-    }
-}
-
-spec fn has_no_repeats(cells: [Cell]) -> Bool {
-  every j in 0..cells.size {
-    every i in 0..j { cells[i].owner < cells[j].owner }
-  }
-}
-
-spec fn holds_link(objects: [u8], at: Size) -> Bool {
-  at < objects.size and at + link.width_of(objects[at]) <= objects.size
-}
-
-spec fn adds_links(objects: [u8], object: Address, before: [Size], after: [Size]) -> Bool {
-  count = header_at(objects, object).link_count
-  after.size == before.size + count and after[..before.size] == before and every slot in 0..count {
-    after[before.size + slot] == link_address(objects, object, slot)
-  }
-}
-
-spec fn lists_every_link(objects: [u8], starts: [u64], links: [Size]) -> Bool {
-  every object: Address {
-    if is_marked(starts, object) {
-      every slot in 0..header_at(objects, object).link_count {
-        any at in links { at == link_address(objects, object, slot) }
-      }
-    }
-  }
-}
-
-spec fn is_checked(objects: [u8], cells: [Cell], starts: [u64], at: Size) -> Bool {
-  match link_at(objects, at) {
-    :empty => true
-    :direct(distance) => -65_536 < distance < 65_536 and is_marked(starts, at + distance)
-    :relayed => any cell in cells { cell.owner == at and is_marked(starts, cell.target) }
-  }
-}

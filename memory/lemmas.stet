@@ -1,10 +1,16 @@
-// Steps that the block's proofs share.
+// The lemmas that more than one of the block's parts use, and their terms.
 part of block
 
 // Links are in order, and an object's last one ends where it does.
 proof fn links_are_apart(bytes: [u8], first: Int, slot: Int, later: Int) {
   require 0 <= slot <= later
   claim past_links(bytes, first, slot) + later - slot <= past_links(bytes, first, later)
+}
+
+proof fn links_add_up(bytes: [u8], first: Int, some_count: Int, more: Int) {
+  require some_count >= 0, more >= 0
+  claim past_links(bytes, past_links(bytes, first, some_count), more)
+    == past_links(bytes, first, some_count + more)
 }
 
 proof fn links_are_inside(bytes: [u8], object: Address) {
@@ -51,7 +57,8 @@ proof fn shape_is_kept(before: [u8], after: [u8], object: Address) {
   claim has_same_shape(before, after, object)
 }
 
-proof fn link_is_kept(before: [u8], after: [u8], at: Int) {
+// A link has the same width and value if its bytes are the same.
+proof fn link_value_is_kept(before: [u8], after: [u8], at: Int) {
   require 0 <= at, at + width_at(before, at) <= min(before.size, after.size)
   require every i in at..at + width_at(before, at) { after[i] == before[i] }
   claim width_at(after, at) == width_at(before, at) and link_at(after, at) == link_at(before, at)
@@ -76,7 +83,7 @@ spec fn Block.has_same_frame(self, before: Block) -> Bool {
 }
 
 // A link leads to the same place if its bytes and its cell are the same.
-proof fn target_is_kept(before: Block, after: Block, at: Int) {
+proof fn link_target_is_kept(before: Block, after: Block, at: Int) {
   require 0 <= at, at + width_at(before.bytes, at) <= min(before.bytes.size, after.bytes.size)
   require every i in at..at + width_at(before.bytes, at) { after.bytes[i] == before.bytes[i] }
   require relayed_target(after.cells(), at) == relayed_target(before.cells(), at)
@@ -85,7 +92,7 @@ proof fn target_is_kept(before: Block, after: Block, at: Int) {
 }
 
 // An object keeps its links if all but its data is the same.
-proof fn links_are_kept(before: Block, after: Block, object: Address) {
+proof fn object_links_are_kept(before: Block, after: Block, object: Address) {
   spec start = before.start_of(object)
   spec links_start = link_address(before.bytes, start, 0)
   spec end = before.end_of(object)
@@ -122,7 +129,7 @@ proof fn object_is_kept(before: Block, after: Block, object: Address) {
   claim after.data_of(object) == before.data_of(object)
   claim after.links_of(object) == before.links_of(object)
 
-  links_are_kept(before, after, object)
+  object_links_are_kept(before, after, object)
 }
 
 // What holds after any edit of one object. It may shrink, grow if it's the last, or move to the
@@ -171,26 +178,6 @@ proof fn others_are_kept(before: Block, after: Block, object: Address) {
   prove after.is_well_formed()
 }
 
-proof fn data_was_set(before: Block, after: Block, object: Address) {
-  spec start = before.start_of(object)
-
-  require before.is_sound(), before.has_object(object)
-  require after.has_same_frame(before), after.cells_start == before.cells_start
-  require every i in 0..before.bytes.size {
-    data_address(before.bytes, start) <= i < link_address(before.bytes, start, 0)
-      or after.bytes[i] == before.bytes[i]
-  }
-
-  claim after.start_of(object) == start and has_same_shape(before.bytes, after.bytes, start)
-  claim after.links_of(object) == before.links_of(object)
-  claim after.is_sound() and every other: Address { other == object or after.keeps(before, other) }
-
-  links_are_inside(before.bytes, start)
-  prove after.cells() == before.cells()
-  links_are_kept(before, after, object)
-  others_are_kept(before, after, object)
-}
-
 proof fn link_was_set(before: Block, after: Block, object: Address, slot: Int) {
   spec start = before.start_of(object)
   spec at = link_address(before.bytes, start, slot)
@@ -217,7 +204,7 @@ proof fn link_was_set(before: Block, after: Block, object: Address, slot: Int) {
       min(slot, other) + 1,
       max(slot, other),
     )
-    target_is_kept(before, after, link_address(before.bytes, start, other))
+    link_target_is_kept(before, after, link_address(before.bytes, start, other))
   }
 
   shape_is_kept(before.bytes, after.bytes, start)
@@ -232,125 +219,6 @@ proof fn links_are_where_planned(bytes: [u8], first: Int, planned: [Int]) {
   }
 
   claim every n in 0..planned.size { past_links(bytes, first, n) == planned[n] }
-}
-
-proof fn object_was_added(before: Block, after: Block, object: Address) {
-  require before.is_well_formed(), object == before.objects_end
-  require after.objects_end == end_address(after.bytes, object)
-  require after.cells_start == before.cells_start, after.bytes.size == before.bytes.size
-  require after.starts.size == before.starts.size
-  require every other: Address {
-    after.has_object(other) == (other == object or before.has_object(other))
-  }
-
-  require every i in 0..after.bytes.size {
-    object <= i < after.objects_end or after.bytes[i] == before.bytes[i]
-  }
-
-  claim after.is_well_formed()
-    and not before.has_object(object)
-    and after.start_of(object) == object
-  claim every other: Address { other == object or after.keeps(before, other) }
-
-  prove after.cells() == before.cells() and after.start_of(object) == object
-  prove every other: Address {
-    if before.has_object(other) {
-      other < object
-        and after.start_of(other) == before.start_of(other)
-        and after.end_of(other) == before.end_of(other)
-        and after.data_of(other) == before.data_of(other)
-        and after.links_of(other) == before.links_of(other)
-        and after.is_in_place(other)
-    }
-  } by {
-    object_is_kept(before, after, other)
-  }
-}
-
-proof fn object_was_scanned(
-  objects: [u8],
-  object: Address,
-  old_starts: [u64],
-  starts: [u64],
-  old_links: [Size],
-  links: [Size],
-) {
-  spec end = end_address(objects, object)
-
-  require starts.size == old_starts.size <= Size.max_items()
-  require end <= objects.size, adds_links(objects, object, old_links, links)
-  require every other: Address {
-    is_marked(starts, other) == (other == object or is_marked(old_starts, other))
-  }
-
-  require are_apart(objects, old_starts, object), lists_every_link(objects, old_starts, old_links)
-  require every at in old_links { holds_link(objects, at) }
-
-  claim are_apart(objects, starts, end) and lists_every_link(objects, starts, links)
-  claim every at in links { holds_link(objects, at) }
-
-  links_are_inside(objects, object)
-}
-
-proof fn checked_block_is_sound(block: Block, objects: [u8], scanned: [u64], links: [Size]) {
-  require scanned.size == block.starts.size
-  require block.bytes[..block.objects_end] == objects, block.has_sorted_cells()
-  require block.bytes.size <= block.starts.size * 64 <= 65_536, block.is_target(block.root)
-  require are_apart(objects, scanned, objects.size), lists_every_link(objects, scanned, links)
-  require has_no_repeats(block.cells()),
-    have_own_contents(objects, block.cells(), scanned, block.starts)
-  require every cell in block.cells() { cell.owner < objects.size or block.has_object(cell.owner) }
-  require every at in links { is_checked(objects, block.cells(), block.starts, at) }
-  claim block.is_sound()
-
-  prove not block.has_object(nowhere)
-  prove every cell in block.cells() { relayed_target(block.cells(), cell.owner) == cell.target }
-  prove every start: Address {
-    if is_marked(scanned, start) {
-      has_same_shape(objects, block.bytes, start)
-        and every slot in 0..header_at(objects, start).link_count {
-          block.is_target(block.leads_to(link_address(objects, start, slot)))
-        }
-    }
-  } by {
-    links_are_inside(objects, start)
-    prove every slot in 0..header_at(objects, start).link_count {
-      at = link_address(objects, start, slot)
-      width_at(block.bytes, at) == width_at(objects, at) and block.is_target(block.leads_to(at))
-    } by {
-      link_is_kept(objects, block.bytes, link_address(objects, start, slot))
-    }
-
-    shape_is_kept(objects, block.bytes, start)
-  }
-
-  prove every object: Address {
-    if block.has_object(object) {
-      is_marked(scanned, block.start_of(object))
-        and block.end_of(object) == end_address(objects, block.start_of(object))
-        and block.is_in_place(object)
-    }
-  }
-
-  prove every object: Address, other: Address {
-    if block.has_object(object) and block.has_object(other) and object != other {
-      block.start_of(object) != other and block.start_of(object) != block.start_of(other)
-    }
-  }
-
-  prove block.is_well_formed()
-
-  // An importer's search doesn't go far enough to find this by itself.
-  prove every object: Address {
-    if block.has_object(object) {
-      every target in block.links_of(object) { block.is_target(target) }
-    }
-  } by {
-    prove every slot in 0..block.links_of(object).size {
-      block.links_of(object)[slot]
-        == block.leads_to(link_address(objects, block.start_of(object), slot))
-    }
-  }
 }
 
 pub proof fn planned_addresses_rise(first: Int, targets: [Address?], slot: Int, later: Int) {

@@ -87,3 +87,23 @@ fn Block.store_link(edit self, at: Size, width: link.Width, value: Link) {
 
   link.store(edit @bytes, at, width, value)
 }
+
+proof fn data_was_set(before: Block, after: Block, object: Address) {
+  spec start = before.start_of(object)
+
+  require before.is_sound(), before.has_object(object)
+  require after.has_same_frame(before), after.cells_start == before.cells_start
+  require every i in 0..before.bytes.size {
+    data_address(before.bytes, start) <= i < link_address(before.bytes, start, 0)
+      or after.bytes[i] == before.bytes[i]
+  }
+
+  claim after.start_of(object) == start and has_same_shape(before.bytes, after.bytes, start)
+  claim after.links_of(object) == before.links_of(object)
+  claim after.is_sound() and every other: Address { other == object or after.keeps(before, other) }
+
+  links_are_inside(before.bytes, start)
+  prove after.cells() == before.cells()
+  object_links_are_kept(before, after, object)
+  others_are_kept(before, after, object)
+}

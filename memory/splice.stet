@@ -52,8 +52,8 @@ pub fn Block.splice<Target>(
   claim @cell_count() <= before.cell_count() + 1
   claim if old_links.is_empty() and new_links.is_empty() {
     (if new_data.size < old_data.size { result and @used() <= before.used() })
-      and (if new_data.size > old_data.size and result { @can_extend(object) })
-      and if before.can_extend(object) {
+      and (if new_data.size > old_data.size and result { @is_recording(object) })
+      and if before.is_recording(object) {
         if result { @used() <= before.used() + gain } else { before.free() < gain }
       }
   }
@@ -94,7 +94,7 @@ pub fn Block.splice<Target>(
 
   move_data(edit @bytes, parts, data_start, data_cut, data)
   header.store(edit @bytes, start, counts)
-  proof links_stay(before, self, parts.links_start, parts.link_count)
+  proof link_run_is_kept(before, self, parts.links_start, parts.link_count)
   _ = @lay_links(parts, link_cut, targets, address_of, proof_only(new_links), links_start, :write)
   spec written = @bytes
   prove header_at(written, start) == counts and data_address(written, start) == data_start
@@ -206,7 +206,7 @@ fn Block.lay_links<Target>(
     invariant every i in 0..@bytes.size { first <= i < at or @bytes[i] == before.bytes[i] }
 
     proof planned_addresses_rise(first, spliced, slot + 1, spliced.size)
-    proof links_stay(before, self, parts.links_start, parts.link_count)
+    proof link_run_is_kept(before, self, parts.links_start, parts.link_count)
     proof links_add_up(@bytes, parts.links_start, cut.start, cut.removed)
     if slot == cut.start { from = @skip_links(from, cut.removed) }
     is_inserted = cut.start <= slot < cut.start + cut.inserted

@@ -1,15 +1,6 @@
 // The terms and lemmas for proving what a splice does.
 part of block
 
-// The size of an object that has no links, with its header.
-pub spec fn unlinked_size(data_size: Int) -> Int { header.size_for(0, data_size) + data_size }
-
-// Whether the object has no links, and ends where the free space starts.
-pub spec fn Block.can_extend(self, object: Address) -> Bool {
-  @links_of(object).is_empty()
-    and @start_of(object) + unlinked_size(@data_of(object).size) == @objects_end
-}
-
 // The number that a link had before the splice, if it wasn't inserted.
 spec fn Cut.old_slot(self, slot: Int) -> Int {
   if slot < @start { slot } else { slot - @inserted + @removed }
@@ -28,14 +19,8 @@ spec fn has_planned_links(bytes: [u8], first: Int, targets: [Address?], count: I
   }
 }
 
-proof fn links_add_up(bytes: [u8], first: Int, some_count: Int, more: Int) {
-  require some_count >= 0, more >= 0
-  claim past_links(bytes, past_links(bytes, first, some_count), more)
-    == past_links(bytes, first, some_count + more)
-}
-
 // Links stay where they are, and lead to the same places, if their bytes and the cells do.
-proof fn links_stay(before: Block, after: Block, first: Int, count: Int) {
+proof fn link_run_is_kept(before: Block, after: Block, first: Int, count: Int) {
   spec end = past_links(before.bytes, first, count)
 
   require first >= 0, count >= 0, end <= before.bytes.size, after.bytes.size == before.bytes.size
@@ -52,7 +37,7 @@ proof fn links_stay(before: Block, after: Block, first: Int, count: Int) {
     after.leads_to(at) == before.leads_to(at) and at + width_at(after.bytes, at) <= end
   }
 
-  if count > 0 { links_stay(before, after, first, count - 1) }
+  if count > 0 { link_run_is_kept(before, after, first, count - 1) }
 }
 
 proof fn planned_links_are_kept(
