@@ -152,12 +152,7 @@ pub fn TinyHeap.add(edit self, data: [u8], links: [Ref?] = []) -> Ref fails Refu
   claim never panics
 
   for target in links { _ = @address_of_any(target) }
-  address = @block.add(
-    data,
-    links.size,
-    proof_only(links.map(target => target?.address)),
-    slot => links[slot]?.address,
-  ) else fail :full
+  address = @block.add(data, links, address_in) else fail :full
   @stamps.note_added(address, @block.bytes[address..@block.objects_end])
   prove every other: Address {
     if before.block.has_object(other) { other < address and @ref_to(other) == before.ref_to(other) }
@@ -281,9 +276,7 @@ pub fn TinyHeap.splice_data(edit self, object: Ref, offset: Int, remove_count: I
     return
   }
 
-  if not @block.splice(object.address, cut, data, Cut {}, [], address_in, proof_only([])) {
-    fail :full
-  }
+  if not @block.splice(object.address, cut, data, Cut {}, [], address_in) { fail :full }
 }
 
 pub fn TinyHeap.link_count(self, object: Ref) -> Size fails Refusal {
@@ -404,18 +397,7 @@ pub fn TinyHeap.splice_links(
   cut = Cut { start: slot, removed: remove_count, inserted: targets.size }
   if targets.is_empty() and @block.close_up(object.address, Cut {}, cut) { return }
 
-  spec addresses = targets.map(target => target?.address)
-  if not @block.splice(
-    object.address,
-    Cut {},
-    [],
-    cut,
-    targets,
-    address_in,
-    proof_only(addresses),
-  ) {
-    fail :full
-  }
+  if not @block.splice(object.address, Cut {}, [], cut, targets, address_in) { fail :full }
 }
 
 // Deletes an object, and empties the root and every link if they lead to it. The objects that it

@@ -2,8 +2,7 @@ import ../memory/block { Address, Block }
 
 // Adds an object whose data starts with a letter.
 fn add(edit heap: Block, letter: u8, size: Size, links: [Address?]) -> Address {
-  heap.add(List.filled(size, letter), links.size, proof_only(links), slot => links[slot])
-    else panic("there's room")
+  heap.add(List.filled(size, letter), links, target => target) else panic("there's room")
 }
 
 // The root is r. It links to a, b and c, where a links to d and e, and b to d as well.

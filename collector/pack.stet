@@ -37,13 +37,13 @@ pub fn write(heap: Block, graph: Graph, layout: Layout) -> Block {
     proof heap.object_is_inside(graph.objects[id].address)
     proof layout.links_go_as_planned(graph, turn)
     parts = heap.parts(graph.objects[id].address)
-    targets = graph.links(id)
-    address = packed.add(
-      heap.bytes[parts.data_start..parts.links_start],
-      targets.size,
-      proof_only(layout.new_targets(graph, id)),
-      slot => new_address(layout, targets[slot]),
-    )
+    data = heap.bytes[parts.data_start..parts.links_start]
+
+    // `add` makes its claims about a list of these addresses, so each one has to exist.
+    prove every target in graph.links_of(id) { new_address(layout, target) returns _ }
+    prove graph.links_of(id).map(target => new_address(layout, target))
+      == layout.new_targets(graph, id)
+    address = packed.add(data, graph.links(id), target => new_address(layout, target))
 
     // Links to this object may be written already, so anywhere else would break them. It's proved
     // not to happen.

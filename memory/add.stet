@@ -1,96 +1,51 @@
 // Adds an object. The collector builds its packed block this way too.
 part of block
 
-// Adds an object after the others, with each link as narrow as its target allows. Returns none if
-// there's no room. The list of targets is only there for the claims to name.
-pub fn Block.add(
+// Adds an object after the others, with links to these targets, which it takes as `lay_links` does.
+// Returns none if there's no room.
+pub fn Block.add<Target>(
   edit self,
   data: [u8],
-  link_count: Size,
-  targets: ProofOnly<List<Address?>>,
-  target: fn(Int) -> Address?,
+  targets: [Target],
+  address_of: fn(Target) -> Address?,
 ) -> Address? {
   spec before = old self
-  spec first = before.objects_end + header.size_for(link_count, data.size) + data.size
-  spec planned_end = planned_address(first, targets, link_count)
+  spec addresses = targets.map(address_of)
+  spec first = before.objects_end + header.size_for(targets.size, data.size) + data.size
 
-  proved require @is_well_formed() and targets.size == link_count
-  proved require every slot in 0..link_count { target(slot) == targets[slot] }
-
-  // A link can't lead to its own address, which would read as empty.
-  proved require every slot in 0..link_count {
-    if targets[slot] is some(to) { to != planned_address(first, targets, slot) }
-  }
-
+  proved require @is_well_formed() and avoids_itself(first, addresses)
   claim @is_well_formed() and @root == before.root and @cells_start == before.cells_start
-  claim (result is none) == (planned_end > @cells_start)
+  claim (result is none) == (planned_end(first, addresses) > @cells_start)
   claim if result is some(object) {
     object == before.objects_end
       and @start_of(object) == object
-      and @end_of(object) == @objects_end == planned_end
+      and @end_of(object) == @objects_end == planned_end(first, addresses)
       and not before.has_object(object)
       and @has_object(object)
       and @data_of(object) == data
-      and @links_of(object) == targets
+      and @links_of(object) == addresses
   } else {
     identical(self, before)
   }
 
   claim every other: Address { other == result or @keeps(before, other) }
 
-  counts = Header { link_count: try u16.of(link_count), data_size: try u16.of(data.size) }
+  counts = Header { link_count: try u16.of(targets.size), data_size: try u16.of(data.size) }
   start = @objects_end
   data_start = start + counts.size()
   links_start = data_start + data.size
-
-  var end = links_start
-  for slot in 0..link_count {
-    invariant end == planned_address(first, targets, slot)
-
-    end += link.between(end, target(slot)).narrowest_width()
-  }
-
-  if end - start > @free() { return none }
+  end = @lay_links(links_start, targets, address_of, :measure)
+  if end > @cells_start { return none }
 
   header.store(edit @bytes, start, counts)
   @bytes[data_start..links_start].copy_from(data)
-  spec with_data = @bytes
-  spec planned = range_list(0, link_count + 1).map(slot => planned_address(first, targets, slot))
-  prove every slot in 0..link_count { links_start <= planned[slot] < planned[slot + 1] <= end } by {
-    planned_addresses_rise(first, targets, slot + 1, link_count)
-  }
-
-  var at = links_start
-  for slot in 0..link_count {
-    invariant at == planned[slot] and @bytes.size == with_data.size
-    invariant every i in 0..@bytes.size { links_start <= i < at or @bytes[i] == with_data[i] }
-    invariant every n in 0..slot {
-      planned[n + 1] <= at
-        and width_at(@bytes, planned[n]) == planned[n + 1] - planned[n]
-        and link_at(@bytes, planned[n]) == link.between(planned[n], targets[n])
-    }
-
-    value = link.between(at, target(slot))
-    prove value.fits(value.narrowest_width())
-      and at + value.narrowest_width() == planned[slot + 1] <= @bytes.size
-    spec earlier = @bytes
-    link.store(edit @bytes, at, value.narrowest_width(), value)
-    prove every n in 0..slot {
-      width_at(@bytes, planned[n]) == width_at(earlier, planned[n])
-        and link_at(@bytes, planned[n]) == link_at(earlier, planned[n])
-    } by {
-      link_value_is_kept(earlier, @bytes, planned[n])
-    }
-
-    at += value.narrowest_width()
-  }
-
+  _ = @lay_links(links_start, targets, address_of, :write)
   prove start < @starts.size * 64
   mark(edit @starts, start)
   @objects_end = end
   prove header_at(@bytes, Address(start)) == counts
     and data_address(@bytes, Address(start)) == data_start
-  proof links_are_where_planned(@bytes, links_start, planned)
+  proof run_reads_back(self, links_start, addresses)
   proof object_was_added(before, self, Address(start))
   Address(start)
 }

@@ -196,20 +196,6 @@ pub spec fn end_address(bytes: [u8], object: Address) -> Int {
   link_address(bytes, object, header_at(bytes, object).link_count)
 }
 
-// Where a link goes if those before it start here, and are as narrow as their targets allow.
-pub spec fn planned_address(first: Int, targets: [Address?], slot: Int) -> Int {
-  claim first + max(slot, 0) <= result <= first + 3 * max(slot, 0)
-
-  if slot <= 0 { return first }
-  previous = planned_address(first, targets, slot - 1)
-  previous
-    + if targets.get(slot - 1) is some(some(target)) {
-      link.fewest_bytes(target - previous)
-    } else {
-      1
-    }
-}
-
 spec fn width_at(bytes: [u8], at: Int) -> Int { link.width_of(bytes.get(at) else 0) }
 
 spec fn link_at(bytes: [u8], at: Int) -> Link {

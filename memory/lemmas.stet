@@ -211,17 +211,3 @@ proof fn link_was_set(before: Block, after: Block, object: Address, slot: Int) {
   prove after.links_of(object) == before.links_of(object).with_item_at(slot, after.leads_to(at))
   others_are_kept(before, after, object)
 }
-
-proof fn links_are_where_planned(bytes: [u8], first: Int, planned: [Int]) {
-  require planned.size > 0, planned[0] == first
-  require every n in 0..planned.size - 1 {
-    width_at(bytes, planned[n]) == planned[n + 1] - planned[n]
-  }
-
-  claim every n in 0..planned.size { past_links(bytes, first, n) == planned[n] }
-}
-
-pub proof fn planned_addresses_rise(first: Int, targets: [Address?], slot: Int, later: Int) {
-  require 0 <= slot <= later
-  claim planned_address(first, targets, slot) <= planned_address(first, targets, later)
-}

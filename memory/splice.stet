@@ -13,8 +13,7 @@ fn Cut.end(self) -> Int { @start + @removed }
 
 fn Cut.new_size(self, size: Size) -> Int { size - @removed + @inserted }
 
-// The data and the targets are the ones to insert. Returns false if there's no room. The list of
-// addresses is only there for the claims to name.
+// The data and the targets are the ones to insert. Returns false if there's no room.
 pub fn Block.splice<Target>(
   edit self,
   object: Address,
@@ -23,8 +22,8 @@ pub fn Block.splice<Target>(
   link_cut: Cut,
   targets: [Target],
   address_of: fn(Target) -> Address?,
-  addresses: ProofOnly<List<Address?>>,
 ) -> Bool {
+  spec addresses = targets.map(address_of)
   spec before = old self
   spec old_data = before.data_of(object)
   spec old_links = before.links_of(object)
@@ -35,9 +34,8 @@ pub fn Block.splice<Target>(
 
   proved require @is_sound() and @has_object(object)
   proved require data_cut.end() <= old_data.size and data_cut.inserted == data.size
-  proved require link_cut.end() <= old_links.size
-    and link_cut.inserted == targets.size == addresses.size
-  proved require every n, to in addresses { to == address_of(targets[n]) and @is_target(to) }
+  proved require link_cut.end() <= old_links.size and link_cut.inserted == targets.size
+  proved require every to in addresses { @is_target(to) }
 
   claim @is_sound() and @root == before.root and @starts == before.starts
   claim @bytes.size == before.bytes.size and @keeps_retired(before)
@@ -67,7 +65,9 @@ pub fn Block.splice<Target>(
     data_size: u16.of(data_cut.new_size(parts.links_start - parts.data_start)) else return false,
   }
 
-  old_end = @skip_links(parts.links_start, parts.link_count)
+  proof cut_leaves_two_runs(self, object, link_cut)
+  later = @skip_links(parts.links_start, link_cut.end())
+  old_end = @skip_links(later, parts.link_count - link_cut.end())
   is_last = old_end == @objects_end
   is_shortened = data_cut.inserted < data_cut.removed and link_cut.inserted == 0
   stays = parts.link_count == 0 and (is_last or is_shortened)
@@ -81,21 +81,15 @@ pub fn Block.splice<Target>(
     if to is some(address) { address < links_start and address != nowhere }
   }
 
-  end = @lay_links(
-    parts,
-    link_cut,
-    targets,
-    address_of,
-    proof_only(new_links),
-    links_start,
-    :measure,
-  )
+  end = @lay_spliced_links(links_start, parts, link_cut, later, targets, address_of, :measure)
   if end + Int(needs_cell) * cell_size > @cells_start { return false }
 
   move_data(edit @bytes, parts, data_start, data_cut, data)
   header.store(edit @bytes, start, counts)
-  proof link_run_is_kept(before, self, parts.links_start, parts.link_count)
-  _ = @lay_links(parts, link_cut, targets, address_of, proof_only(new_links), links_start, :write)
+  prove @cells() == before.cells()
+  proof if parts.link_count > 0 { object_links_are_kept(before, self, object) }
+  proof if parts.link_count > 0 { cut_leaves_two_runs(self, object, link_cut) }
+  _ = @lay_spliced_links(links_start, parts, link_cut, later, targets, address_of, :write)
   spec written = @bytes
   prove header_at(written, start) == counts and data_address(written, start) == data_start
   prove written[data_start..links_start] == new_data
@@ -142,87 +136,45 @@ fn move_data(edit bytes: [u8], parts: Parts, to: Size, cut: Cut, data: [u8]) {
   bytes[to + cut.start..new_rest].copy_from(data)
 }
 
-type Pass = measure | write
-
-// Returns where an object's spliced links end if they start at this address. Each is as narrow as
-// its target allows, so none needs a relay cell.
-fn Block.lay_links<Target>(
+// Lays out the links before the cut, the inserted ones, and then those from the later address on.
+// Returns where they end.
+fn Block.lay_spliced_links<Target>(
   edit self,
+  first: Size,
   parts: Parts,
   cut: Cut,
+  later: Size,
   targets: [Target],
   address_of: fn(Target) -> Address?,
-  spliced: ProofOnly<List<Address?>>,
-  first: Size,
   pass: Pass,
 ) -> Size {
   spec before = old self
-  spec old_end = past_links(before.bytes, parts.links_start, parts.link_count)
-  spec end = planned_address(first, spliced, spliced.size)
+  spec head = before.run_targets(parts.links_start, cut.start)
+  spec inserted = targets.map(address_of)
+  spec tail = before.run_targets(later, max(parts.link_count - cut.end(), 0))
+  spec spliced = head + inserted + tail
 
-  proved require @has_sorted_cells() and old_end <= @objects_end and first <= 3 * link.long_reach
-  proved require cut.end() <= parts.link_count
-    and spliced.size == cut.new_size(parts.link_count) <= 65_535
-  proved require cut.inserted == targets.size
-  proved require every slot, to in spliced {
-    if cut.start <= slot < cut.start + cut.inserted {
-      to == address_of(targets[slot - cut.start])
-    } else {
-      to == @leads_to(past_links(@bytes, parts.links_start, cut.old_slot(slot)))
-    }
-  }
-
-  proved require every to in spliced {
-    if to is some(address) { address < first and address != nowhere }
-  }
-
-  proved require if pass is :write {
-    end <= @cells_start and (parts.link_count == 0 or old_end <= first)
-  }
-
-  claim result == end and @has_same_frame(before) and @cells_start == before.cells_start
-  claim if pass is :write {
-    has_planned_links(@bytes, first, spliced, spliced.size)
-  } else {
-    identical(self, before)
-  }
-
-  claim every i in 0..@bytes.size { first <= i < end or @bytes[i] == before.bytes[i] }
+  proved require @has_sorted_cells() and cut.end() <= parts.link_count
+  proved require past_links(@bytes, parts.links_start, cut.start) <= later
+  proved require past_links(@bytes, later, tail.size) <= @objects_end
+  proved require parts.link_count == 0 or @objects_end <= first
+  proved require @can_lay(first, spliced, pass) and lead_below(spliced, first)
+  claim result == planned_end(first, spliced)
+    and @has_laid(before, first, spliced, spliced.size, pass)
   claim never panics
 
-  var from = parts.links_start, at = first
-  for slot in 0..cut.new_size(parts.link_count) {
-    spec passed = if slot <= cut.start { slot } else { max(cut.end(), cut.old_slot(slot)) }
-
-    invariant from == past_links(before.bytes, parts.links_start, passed)
-    invariant at == planned_address(first, spliced, slot)
-    invariant if pass is :write {
-      has_planned_links(@bytes, first, spliced, slot)
-    } else {
-      identical(self, before)
-    }
-
-    // The old links and their cells can still be read, since only the new links are written.
-    invariant every i in 0..@bytes.size { first <= i < at or @bytes[i] == before.bytes[i] }
-
-    proof planned_addresses_rise(first, spliced, slot + 1, spliced.size)
-    proof link_run_is_kept(before, self, parts.links_start, parts.link_count)
-    proof links_add_up(@bytes, parts.links_start, cut.start, cut.removed)
-    if slot == cut.start { from = @skip_links(from, cut.removed) }
-    is_inserted = cut.start <= slot < cut.start + cut.inserted
-    target = if is_inserted { address_of(targets[slot - cut.start]) } else { @target(from) }
-    value = link.between(at, target)
-    if not is_inserted { from = @skip_links(from, 1) }
-    prove value == link.between(at, spliced[slot])
-    prove at + value.narrowest_width() == planned_address(first, spliced, slot + 1)
-    if pass is :write {
-      spec earlier = @bytes
-      link.store(edit @bytes, at, value.narrowest_width(), value)
-      proof link_was_appended(earlier, @bytes, first, spliced, slot)
-    }
-
-    at += value.narrowest_width()
-  }
-
-  at
+  proof plans_add_up(first, head, inserted)
+  proof plans_add_up(first, head + inserted, tail)
+  prove lead_below(head, first) and lead_below(inserted, first) and lead_below(tail, first)
+  head_end = @copy_links(first, parts.links_start, cut.start, pass)
+  spec with_head = self
+  inserted_end = @lay_links(head_end, targets, address_of, pass)
+  spec with_inserted = self
+  proof runs_were_joined(before, with_head, with_inserted, first, head, inserted, pass)
+  prove @cells() == before.cells()
+  proof link_run_is_kept(before, self, later, tail.size)
+  prove @run_targets(later, tail.size) == tail
+  end = @copy_links(inserted_end, later, parts.link_count - cut.end(), pass)
+  proof runs_were_joined(before, with_inserted, self, first, head + inserted, tail, pass)
+  end
 }

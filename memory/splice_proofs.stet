@@ -1,21 +1,31 @@
 // The terms and lemmas for proving what a splice does.
 part of block
 
-// The number that a link had before the splice, if it wasn't inserted.
-spec fn Cut.old_slot(self, slot: Int) -> Int {
-  if slot < @start { slot } else { slot - @inserted + @removed }
+// Whether each of these targets is empty, or is a usable address below this one.
+spec fn lead_below(targets: [Address?], limit: Int) -> Bool {
+  every target in targets {
+    if target is some(address) { address < limit and address != nowhere }
+  }
 }
 
-// Whether the links to this many of the targets are written, each as narrow as it can be.
-spec fn has_planned_links(bytes: [u8], first: Int, targets: [Address?], count: Int) -> Bool {
-  count <= targets.size and every slot in 0..count {
-    at = planned_address(first, targets, slot)
-    at + width_at(bytes, at) == planned_address(first, targets, slot + 1) <= bytes.size
-      and match link_at(bytes, at) {
-        :empty => targets[slot] is none
-        :direct(distance) => targets[slot] is some(target) and target == at + distance
-        :relayed => false
-      }
+// The links that a cut leaves are two runs, one before it and one after it.
+proof fn cut_leaves_two_runs(block: Block, object: Address, cut: Cut) {
+  spec links = block.links_of(object)
+  spec first = link_address(block.bytes, block.start_of(object), 0)
+  spec later = past_links(block.bytes, first, cut.end())
+
+  require cut.start + cut.removed <= links.size
+
+  claim block.run_targets(first, cut.start) == links[..cut.start]
+  claim block.run_targets(later, links.size - cut.end()) == links[cut.end()..]
+  claim past_links(block.bytes, first, cut.start) <= later
+  claim past_links(block.bytes, later, links.size - cut.end()) == block.end_of(object)
+
+  links_are_apart(block.bytes, first, cut.start, cut.end())
+  prove every n in 0..=links.size - cut.end() {
+    past_links(block.bytes, later, n) == past_links(block.bytes, first, cut.end() + n)
+  } by {
+    links_add_up(block.bytes, first, cut.end(), n)
   }
 }
 
@@ -40,33 +50,6 @@ proof fn link_run_is_kept(before: Block, after: Block, first: Int, count: Int) {
   if count > 0 { link_run_is_kept(before, after, first, count - 1) }
 }
 
-proof fn planned_links_are_kept(
-  before: [u8],
-  after: [u8],
-  first: Int,
-  targets: [Address?],
-  count: Int,
-) {
-  require first >= 0,
-    count >= 0,
-    has_planned_links(before, first, targets, count),
-    after.size == before.size
-  require every i in first..planned_address(first, targets, count) { after.get(i) == before.get(i) }
-  claim has_planned_links(after, first, targets, count)
-}
-
-proof fn link_was_appended(before: [u8], after: [u8], first: Size, targets: [Address?], slot: Int) {
-  spec at = planned_address(first, targets, slot)
-
-  require 0 <= slot < targets.size, has_planned_links(before, first, targets, slot)
-  require after.size == before.size <= link.long_reach,
-    every i in 0..min(at, after.size) { after[i] == before[i] }
-  require at + width_at(after, at) == planned_address(first, targets, slot + 1) <= after.size
-  require link_at(after, at) == link.between(at, targets[slot])
-
-  claim has_planned_links(after, first, targets, slot + 1)
-}
-
 proof fn object_was_written(written: [u8], block: Block, object: Address, targets: [Address?]) {
   spec start = block.start_of(object)
   spec first = link_address(written, start, 0)
@@ -82,7 +65,5 @@ proof fn object_was_written(written: [u8], block: Block, object: Address, target
   claim block.data_of(object) == written[data_address(written, start)..first]
 
   planned_links_are_kept(written, block.bytes, first, targets, targets.size)
-  prove every slot in 0..=targets.size {
-    past_links(block.bytes, first, slot) == planned_address(first, targets, slot)
-  }
+  run_reads_back(block, first, targets)
 }
