@@ -210,7 +210,7 @@ pub fn TinyHeap.splice_data(edit self, object: Ref, offset: Int, remove_count: I
   spec link_count = before.links_of(object).size
   spec is_valid = before.has(object) and is_range(offset, remove_count, old_data.size)
   spec new_size = old_data.size - remove_count + data.size
-  spec room = 9 + new_size + 3 * link_count
+  spec room = block.usual_room(new_size, link_count)
 
   claim if is_valid {
     succeeds or (fails :full and before.used() + room > before.capacity())
@@ -349,7 +349,8 @@ pub fn TinyHeap.splice_links(
   spec is_valid = before.has(object)
     and is_inside
     and every target in targets { before.is_target(target) }
-  spec room = 9 + before.data_of(object).size + 3 * (old_links.size - remove_count + targets.size)
+  spec new_count = old_links.size - remove_count + targets.size
+  spec room = block.usual_room(before.data_of(object).size, new_count)
 
   claim if is_valid {
     succeeds or (fails :full and before.used() + room > before.capacity())

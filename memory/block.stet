@@ -9,7 +9,7 @@
 // contents. The root, links and references all still lead to the stub. A zero byte with no cell is
 // just the header of an empty object.
 //
-// This file reads objects. Each kind of edit has a part of its own, and so do the cells.
+// Each kind of edit has a part of its own, and so does the table of cells.
 part add
 part cells
 part cells_proofs
@@ -36,7 +36,8 @@ pub type Capacity = Int where 0 <= it <= link.long_reach
 
 pub type Address = u16
 
-const stub = 0
+// The header of an object with no data and no links. It's also a stub, and each byte of a gap.
+const empty_header = 0
 
 // Where the parts of one object are. Its data ends where its links start.
 pub data Parts { start: Address, data_start: Size, links_start: Size, link_count: u16 }
@@ -80,7 +81,7 @@ pub fn Block.parts(self, object: Address) -> Parts {
   claim result.links_start == link_address(@bytes, result.start, 0)
   claim result.link_count == @links_of(object).size
 
-  start = if @bytes[object] == stub { @follow_stub(object) } else { object }
+  start = if @bytes[object] == empty_header { @follow_stub(object) } else { object }
   Header { link_count, data_size } = header.load(@bytes, start)
   data_start = Int(start) + header.size_of(@bytes[start])
   Parts { start, data_start, links_start: data_start + data_size, link_count }
@@ -140,3 +141,6 @@ pub fn Block.target(self, at: Size) -> Address? {
     :relayed => cell_target(@bytes, @find_cell(at))
   }
 }
+
+// Wipes bytes that an object no longer uses. In an image, a gap then reads as empty objects.
+fn Block.leave_gap(edit self, from: Size, to: Size) { @bytes[from..to].fill(empty_header) }

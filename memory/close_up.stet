@@ -22,7 +22,7 @@ pub fn Block.close_up(edit self, object: Address, data_cut: Cut, link_cut: Cut) 
 
   claim @is_sound() and @root == before.root and @starts == before.starts
   claim @bytes.size == before.bytes.size and @keeps_retired(before)
-  claim result == (room <= min(before.free(), 9 + new_data.size + 3 * new_links.size))
+  claim result == (room <= min(before.free(), usual_room(new_data.size, new_links.size)))
   claim result or identical(self, before)
   claim if result {
     @data_of(object) == new_data and @links_of(object) == new_links
@@ -130,7 +130,7 @@ fn Block.take_out(edit self, from: Size, gap: Size, end: Size) {
   @remove_cells(from, from + gap)
   @move_cells(from, gap, end)
   @bytes.copy_items(from + gap, from, end - from - gap)
-  @bytes[end - gap..end].fill(0)
+  @leave_gap(end - gap, end)
 }
 
 // Points these links, which have just moved back by the gap, to where they led before.

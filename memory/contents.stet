@@ -84,6 +84,10 @@ pub spec fn Block.is_recording(self, object: Address) -> Bool {
     and @start_of(object) + unlinked_size(@data_of(object).size) == @objects_end
 }
 
+// The most room that a splice may need or take, if it leaves its object with these contents. That's
+// enough for a copy with a long header and the widest links, and a cell for its stub.
+pub spec fn usual_room(data_size: Int, link_count: Int) -> Int { 9 + data_size + 3 * link_count }
+
 // The size of an object that has no links, with its header.
 pub spec fn unlinked_size(data_size: Int) -> Int { header.size_for(0, data_size) + data_size }
 
@@ -120,7 +124,7 @@ pub spec fn Block.is_well_formed(self) -> Bool {
 spec fn Block.is_in_place(self, object: Address) -> Bool {
   object <= @start_of(object)
     and @end_of(object) <= @objects_end
-    and (@start_of(object) == object or @bytes[object] == stub)
+    and (@start_of(object) == object or @bytes[object] == empty_header)
 }
 
 spec fn Block.covers(self, object: Address, at: Int) -> Bool {

@@ -103,7 +103,7 @@ fn Block.erase(edit self, object: Address) {
   @remove_cells(object, Int(object) + 1)
   @remove_cells(parts.start, end)
   spec without_cells = self
-  @bytes[parts.start..end].fill(0)
+  @leave_gap(parts.start, end)
   prove @cells() == without_cells.cells()
   unmark(edit @starts, object)
   if end == @objects_end { @objects_end = Int(parts.start) + 1 }

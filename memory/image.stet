@@ -135,7 +135,7 @@ fn unmark_moved_contents(objects: [u8], cells: [u8], edit starts: [u64]) fails B
     object = cell_owner(cells, n * cell_size)
     start = cell_target(cells, n * cell_size)
     if not is_marked(starts, object) { continue }
-    if objects[object] != stub or start <= object or not is_marked(starts, start) {
+    if objects[object] != empty_header or start <= object or not is_marked(starts, start) {
       fail :spare_relay_cell
     }
 

@@ -19,7 +19,7 @@ spec fn have_own_contents(objects: [u8], cells: [Cell], scanned: [u64], starts: 
   })
     and every n, cell in cells {
       if is_marked(starts, cell.owner) {
-        objects.get(cell.owner) == stub
+        objects.get(cell.owner) == empty_header
           and cell.owner < cell.target
           and is_marked(scanned, cell.target)
           and not is_marked(starts, cell.target)

@@ -29,7 +29,7 @@ pub fn Block.splice<Target>(
   spec old_links = before.links_of(object)
   spec new_data = old_data[..data_cut.start] + data + old_data[data_cut.end()..]
   spec new_links = old_links[..link_cut.start] + addresses + old_links[link_cut.end()..]
-  spec most = 9 + new_data.size + 3 * new_links.size
+  spec most = usual_room(new_data.size, new_links.size)
   spec gain = unlinked_size(new_data.size) - unlinked_size(old_data.size)
 
   proved require @is_sound() and @has_object(object)
@@ -95,7 +95,7 @@ pub fn Block.splice<Target>(
   prove written[data_start..links_start] == new_data
   if is_last or not stays { @objects_end = end }
 
-  @bytes[if stays { min(end, old_end) } else { parts.start }..old_end].fill(stub)
+  @leave_gap(if stays { min(end, old_end) } else { parts.start }, old_end)
   prove @cells() == before.cells()
   spec cleared = @bytes
   @remove_cells(parts.start + 1, old_end)
