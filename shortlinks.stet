@@ -264,19 +264,9 @@ pub fn TinyHeap.splice_data(edit self, object: Ref, offset: Int, remove_count: I
   parts = @block.parts(@address_of(object))
   size = parts.links_start - parts.data_start
   if not (0 <= offset <= size and 0 <= remove_count <= size - offset) { fail :outside_data }
-  if remove_count == data.size {
-    @block.set_data(object.address, offset, data)
-    return
-  }
 
-  cut = Cut { start: offset, removed: remove_count, inserted: data.size }
-
-  // An object with no links is left to `splice`, which keeps it where it is and narrows its header.
-  if data.is_empty() and parts.link_count > 0 and @block.close_up(object.address, cut, Cut {}) {
-    return
-  }
-
-  if not @block.splice(object.address, cut, data, Cut {}, [], address_in) { fail :full }
+  cut = Cut { field: :data, start: offset, removed: remove_count, inserted: data.size }
+  if not @block.splice_data(object.address, parts, cut, data) { fail :full }
 }
 
 pub fn TinyHeap.link_count(self, object: Ref) -> Size fails Refusal {
@@ -390,15 +380,13 @@ pub fn TinyHeap.splice_links(
   claim never allocates
   claim never panics
 
-  count = @link_count(object)
+  parts = @block.parts(@address_of(object))
+  count = Int(parts.link_count)
   if not (0 <= slot <= count and 0 <= remove_count <= count - slot) { fail :no_such_link }
   for target in targets { _ = @address_of_any(target) }
-  if remove_count == 0 and targets.is_empty() { return }
 
-  cut = Cut { start: slot, removed: remove_count, inserted: targets.size }
-  if targets.is_empty() and @block.close_up(object.address, Cut {}, cut) { return }
-
-  if not @block.splice(object.address, Cut {}, [], cut, targets, address_in) { fail :full }
+  cut = Cut { field: :links, start: slot, removed: remove_count, inserted: targets.size }
+  if not @block.splice_links(object.address, parts, cut, targets, address_in) { fail :full }
 }
 
 // Deletes an object, and empties the root and every link if they lead to it. The objects that it

@@ -16,9 +16,8 @@ spec fn TinyHeap.needs_new_cell(self, object: Ref, slot: Int, target: Ref?) -> B
   @block.needs_new_cell(at, target?.address)
 }
 
-// Whether an edit took at most this many bytes, or else fewer were free.
 spec fn TinyHeap.needed_at_most(self, before: TinyHeap, room: Int, was_made: Bool) -> Bool {
-  if was_made { @used() <= before.used() + room } else { before.used() + room > before.capacity() }
+  @block.needed_at_most(before.block, room, was_made)
 }
 
 // Whether both heaps refuse the reference, or both find the same data and links by it.

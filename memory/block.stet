@@ -21,6 +21,8 @@ part delete_proofs
 part image
 part image_proofs
 part lemmas
+part rewrite
+part rewrite_proofs
 part runs
 part runs_proofs
 part set

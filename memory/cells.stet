@@ -10,9 +10,9 @@ const cell_size = 4
 const target_offset = 2
 
 // These read the cell that starts at this offset, in a block's bytes or an image's.
-fn cell_owner(bytes: [u8], cell: Size) -> Address { bytes.load_be16(cell) }
+inline fn cell_owner(bytes: [u8], cell: Size) -> Address { bytes.load_be16(cell) }
 
-fn cell_target(bytes: [u8], cell: Size) -> Address { bytes.load_be16(cell + target_offset) }
+inline fn cell_target(bytes: [u8], cell: Size) -> Address { bytes.load_be16(cell + target_offset) }
 
 pub fn Block.cell_count(self) -> Size { (@bytes.size - @cells_start) / cell_size }
 

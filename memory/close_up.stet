@@ -5,60 +5,32 @@
 // reach its target takes a relay cell.
 part of block
 
-// One of the cuts is `Cut {}`, and neither inserts anything. Returns false, and changes nothing, if
-// the new cells would take more than is free, or more than a copy of the object could.
-pub fn Block.close_up(edit self, object: Address, data_cut: Cut, link_cut: Cut) -> Bool {
+fn Block.close_up(edit self, site: Site) {
   spec before = old self
-  spec old_data = before.data_of(object)
+  spec object = site.object
+  spec data_cut = site.cut.within(:data)
+  spec link_cut = site.cut.within(:links)
   spec old_links = before.links_of(object)
-  spec new_data = old_data[..data_cut.start] + old_data[data_cut.end()..]
-  spec new_links = old_links[..link_cut.start] + old_links[link_cut.end()..]
-  spec removed = data_cut.removed + before.size_of_links(object, link_cut.start, link_cut.removed)
-  spec room = cell_size * before.pushed_out(object, link_cut.end(), removed)
+  spec new_data = data_cut.apply(before.data_of(object), [])
+  spec room = cell_size * before.pushed_out(object, link_cut.end(), site.gap)
 
-  proved require @is_sound() and @has_object(object)
-  proved require data_cut.end() <= old_data.size and link_cut.end() <= old_links.size
-  proved require data_cut.end() == 0 or link_cut.end() == 0
-
-  claim @is_sound() and @root == before.root and @starts == before.starts
-  claim @bytes.size == before.bytes.size and @keeps_retired(before)
-  claim result == (room <= min(before.free(), usual_room(new_data.size, new_links.size)))
-  claim result or identical(self, before)
-  claim if result {
-    @data_of(object) == new_data and @links_of(object) == new_links
-  }
-
-  claim every other: Address { other == object or @keeps(before, other) }
+  proved require @has_site(site) and site.cut.inserted == 0 and room <= @free()
+  claim @was_spliced(before, object, new_data, link_cut.apply(old_links, []))
   claim @objects_end <= before.objects_end and @cells_start >= before.cells_start - room
   claim never panics
 
+  Site { parts, from, gap, later, later_count, end, .. } = site
   proof @object_is_inside(object)
-  parts = @parts(object)
-  counts = Header {
-    link_count: u16(parts.link_count - link_cut.removed),
-    data_size: u16(parts.links_start - parts.data_start - data_cut.removed),
-  }
-
-  proof links_add_up(@bytes, parts.links_start, link_cut.start, link_cut.removed)
-  proof links_add_up(@bytes, parts.links_start, link_cut.end(), parts.link_count - link_cut.end())
-  later_count = parts.link_count - link_cut.end()
-  earlier_end = @skip_links(parts.links_start, link_cut.start)
-  later = @skip_links(earlier_end, link_cut.removed)
-  end = @skip_links(later, later_count)
-  from = if data_cut.removed > 0 { parts.data_start + data_cut.start } else { earlier_end }
-  gap = data_cut.removed + later - earlier_end
-
-  // A copy never takes more than this, with its header and its stub's cell.
-  most = 9 + Int(counts.data_size) + 3 * Int(counts.link_count)
-  if cell_size * @count_new_cells(later, later_count, gap) > min(@free(), most) { return false }
-
-  prove parts.data_start <= from and from + gap <= later <= end and end == @end_of(object)
+  proof site_is_inside(self, site)
+  prove later - gap == past_links(@bytes, parts.links_start, link_cut.start) - data_cut.removed
+  prove every target in old_links { @is_target(target) }
   prove every n in 0..later_count {
     @leads_to(past_links(@bytes, later, n)) == old_links[link_cut.end() + n]
   } by {
     links_add_up(@bytes, parts.links_start, link_cut.end(), n)
   }
 
+  counts = Header { link_count: u16(site.new_link_count), data_size: u16(site.new_data_size) }
   header.overwrite(edit @bytes, parts.start, counts)
   prove @cells() == before.cells()
   @take_out(from, gap, end)
@@ -70,6 +42,8 @@ pub fn Block.close_up(edit self, object: Address, data_cut: Cut, link_cut: Cut) 
   } by {
     links_are_apart(before.bytes, later, n + 1, later_count)
     prove before.is_target(old_links[link_cut.end() + n])
+    prove @led_to(past_links(@bytes, later - gap, n), gap) == old_links[link_cut.end() + n]
+    prove parts.start < past_links(@bytes, later - gap, n) < end
   }
 
   @aim_links(later - gap, later_count, gap)
@@ -91,11 +65,10 @@ pub fn Block.close_up(edit self, object: Address, data_cut: Cut, link_cut: Cut) 
 
   proof links_were_joined(before, self, object, link_cut, gap)
   proof others_are_kept(before, self, object)
-  true
 }
 
 // Returns how many of these links would need a relay cell if they moved back by the gap.
-fn Block.count_new_cells(self, first: Size, count: Size, gap: Size) -> Size {
+inline fn Block.count_new_cells(self, first: Size, count: Size, gap: Size) -> Size {
   proved require past_links(@bytes, first, count) <= @bytes.size
   claim result == count_pushed_out(@bytes, first, count, gap)
   claim never panics

@@ -88,6 +88,11 @@ pub spec fn Block.is_recording(self, object: Address) -> Bool {
 // enough for a copy with a long header and the widest links, and a cell for its stub.
 pub spec fn usual_room(data_size: Int, link_count: Int) -> Int { 9 + data_size + 3 * link_count }
 
+// Whether an edit took at most this many bytes, or else fewer were free.
+pub spec fn Block.needed_at_most(self, before: Block, room: Int, was_made: Bool) -> Bool {
+  if was_made { @used() <= before.used() + room } else { before.free() < room }
+}
+
 // The size of an object that has no links, with its header.
 pub spec fn unlinked_size(data_size: Int) -> Int { header.size_for(0, data_size) + data_size }
 

@@ -7,7 +7,7 @@
 must not panic
 
 const long_marker = 255
-const long_size = 5
+pub const long_size = 5
 
 pub data Header { link_count: u16, data_size: u16 }
 

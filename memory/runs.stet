@@ -12,7 +12,7 @@ type Pass = measure | write
 //
 // The callers hold references or ids, and making a list of their addresses would allocate, which no
 // edit may do. So `address_of` converts each one as it's needed.
-fn Block.lay_links<Target>(
+inline fn Block.lay_links<Target>(
   edit self,
   first: Size,
   targets: [Target],
@@ -41,7 +41,7 @@ fn Block.lay_links<Target>(
 }
 
 // The same, for the targets of a run of links that's already among the objects.
-fn Block.copy_links(edit self, first: Size, from: Size, count: Size, pass: Pass) -> Size {
+inline fn Block.copy_links(edit self, first: Size, from: Size, count: Size, pass: Pass) -> Size {
   spec before = old self
   spec addresses = before.run_targets(from, count)
 
@@ -74,7 +74,7 @@ fn Block.copy_links(edit self, first: Size, from: Size, count: Size, pass: Pass)
 }
 
 // Returns where the link ends.
-fn Block.lay_link(edit self, at: Size, target: Address?, pass: Pass) -> Size {
+inline fn Block.lay_link(edit self, at: Size, target: Address?, pass: Pass) -> Size {
   spec end = at + planned_width(at, target)
 
   proved require end <= Size.max_items()

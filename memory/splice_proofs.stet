@@ -1,11 +1,94 @@
 // The terms and lemmas for proving what a splice does.
 part of block
 
-// Whether each of these targets is empty, or is a usable address below this one.
-spec fn lead_below(targets: [Address?], limit: Int) -> Bool {
-  every target in targets {
-    if target is some(address) { address < limit and address != nowhere }
-  }
+// What the cut does to this field, which is nothing if it's a cut of the other.
+spec fn Cut.within(self, field: Field) -> Cut {
+  if @field == field { self } else { Cut { field, start: 0, removed: 0, inserted: 0 } }
+}
+
+spec fn Cut.apply<Item: Exact>(self, items: [Item], inserted: [Item]) -> [Item] {
+  if @start + @removed > items.size { return items }
+  items[..@start] + inserted + items[@start + @removed..]
+}
+
+// Whether these are the object's parts, and the cut lies within it.
+spec fn Block.can_cut(self, object: Address, parts: Parts, cut: Cut) -> Bool {
+  @is_sound()
+    and @has_object(object)
+    and parts.start == @start_of(object)
+    and parts.data_start == data_address(@bytes, parts.start)
+    and parts.links_start == link_address(@bytes, parts.start, 0)
+    and parts.link_count == @links_of(object).size
+    and cut.inserted <= Size.max_items()
+    and cut.start + cut.removed
+      <= if cut.field is :data { @data_of(object).size } else { @links_of(object).size }
+}
+
+// Whether the site is true of this block.
+spec fn Block.has_site(self, site: Site) -> Bool {
+  Site { object, parts, cut, .. } = site
+  (data_cut, link_cut) = (cut.within(:data), cut.within(:links))
+  @can_cut(object, parts, cut)
+    and site.from
+      == (if cut.field is :data {
+        parts.data_start + cut.start
+      } else {
+        link_address(@bytes, parts.start, cut.start)
+      })
+    and site.gap == data_cut.removed + @size_of_links(object, link_cut.start, link_cut.removed)
+    and site.later == link_address(@bytes, parts.start, link_cut.start + link_cut.removed)
+    and site.later_count == parts.link_count - link_cut.start - link_cut.removed
+    and site.end == @end_of(object)
+    and site.new_data_size == @data_of(object).size - data_cut.removed + data_cut.inserted
+    and site.new_link_count == parts.link_count - link_cut.removed + link_cut.inserted
+}
+
+// Whether the object now has these contents, and nothing else has changed.
+spec fn Block.was_spliced(
+  self,
+  before: Block,
+  object: Address,
+  data: [u8],
+  links: [Address?],
+) -> Bool {
+  @is_sound()
+    and @root == before.root
+    and @starts == before.starts
+    and @bytes.size == before.bytes.size
+    and @keeps_retired(before)
+    and @data_of(object) == data
+    and @links_of(object) == links
+    and every other: Address { other == object or @keeps(before, other) }
+}
+
+// Whether the splice was made within the usual room, or else less was free and nothing changed.
+spec fn Block.spliced_if_it_fit(
+  self,
+  before: Block,
+  object: Address,
+  data: [u8],
+  links: [Address?],
+  was_made: Bool,
+) -> Bool {
+  @needed_at_most(before, usual_room(data.size, links.size), was_made)
+    and if was_made { @was_spliced(before, object, data, links) } else { identical(self, before) }
+}
+
+// Whether an insertion added at most one cell. A removal may only need and take one for each link
+// whose target it puts out of reach.
+spec fn Block.kept_to_cell_limit(
+  self,
+  before: Block,
+  object: Address,
+  cut: Cut,
+  was_made: Bool,
+) -> Bool {
+  if cut.inserted > 0 { return @cell_count() <= before.cell_count() + 1 }
+  link_cut = cut.within(:links)
+  gap = cut.within(:data).removed + before.size_of_links(object, link_cut.start, link_cut.removed)
+  cells = before.pushed_out(object, link_cut.start + link_cut.removed, gap)
+  @needed_at_most(before, cell_size * cells, was_made)
+    and @cell_count() <= before.cell_count() + cells
 }
 
 // The links that a cut leaves are two runs, one before it and one after it.
@@ -29,41 +112,18 @@ proof fn cut_leaves_two_runs(block: Block, object: Address, cut: Cut) {
   }
 }
 
-// Links stay where they are, and lead to the same places, if their bytes and the cells do.
-proof fn link_run_is_kept(before: Block, after: Block, first: Int, count: Int) {
-  spec end = past_links(before.bytes, first, count)
+proof fn site_is_inside(block: Block, site: Site) {
+  spec cut = site.cut.within(:links)
+  spec links = block.links_of(site.object)
 
-  require first >= 0, count >= 0, end <= before.bytes.size, after.bytes.size == before.bytes.size
-  require after.cells() == before.cells(),
-    every i in first..end { after.bytes[i] == before.bytes[i] }
-  decreases count
+  require block.has_site(site)
 
-  claim every slot in 0..=count {
-    past_links(after.bytes, first, slot) == past_links(before.bytes, first, slot) <= end
-  }
+  claim site.parts.data_start <= site.from and site.from + site.gap <= site.later
+  claim past_links(block.bytes, site.parts.links_start, cut.start) <= site.later
+  claim past_links(block.bytes, site.later, site.later_count) == site.end <= block.objects_end
+  claim block.run_targets(site.parts.links_start, cut.start) == links[..cut.start]
+  claim block.run_targets(site.later, site.later_count) == links[cut.end()..]
 
-  claim every slot in 0..count {
-    at = past_links(before.bytes, first, slot)
-    after.leads_to(at) == before.leads_to(at) and at + width_at(after.bytes, at) <= end
-  }
-
-  if count > 0 { link_run_is_kept(before, after, first, count - 1) }
-}
-
-proof fn object_was_written(written: [u8], block: Block, object: Address, targets: [Address?]) {
-  spec start = block.start_of(object)
-  spec first = link_address(written, start, 0)
-  spec end = planned_address(first, targets, targets.size)
-
-  require end <= written.size, block.bytes.size == written.size
-  require header_at(written, start).link_count == targets.size
-  require has_planned_links(written, first, targets, targets.size)
-  require every i in start..end { block.bytes[i] == written[i] }
-  require every target in targets { target != nowhere }
-
-  claim block.end_of(object) == end and block.links_of(object) == targets
-  claim block.data_of(object) == written[data_address(written, start)..first]
-
-  planned_links_are_kept(written, block.bytes, first, targets, targets.size)
-  run_reads_back(block, first, targets)
+  block.object_is_inside(site.object)
+  cut_leaves_two_runs(block, site.object, cut)
 }
