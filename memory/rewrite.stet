@@ -109,12 +109,9 @@ inline fn Block.leave_old_contents(edit self, site: Site, start: Address, end: S
   has_moved = start != site.parts.start
   if has_moved or site.end == @objects_end { @objects_end = end }
   @leave_gap(if has_moved { site.parts.start } else { min(end, site.end) }, site.end)
-  prove @cells() == before.cells()
-  spec cleared = @bytes
   @remove_cells(site.parts.start + 1, site.end)
   if site.needs_stub(start) { @insert_cell(site.object) }
   if has_moved { @set_cell(site.object, start) }
-  prove every i in 0..@objects_end { @bytes[i] == cleared[i] }
 }
 
 // Puts an object's spliced data at an address, where it may overlap the old.
@@ -169,13 +166,11 @@ fn Block.lay_spliced_links<Target>(
 
   proof plans_add_up(first, head, inserted)
   proof plans_add_up(first, head + inserted, tail)
-  prove lead_below(head, first) and lead_below(inserted, first) and lead_below(tail, first)
   head_end = @copy_links(first, site.parts.links_start, site.cut.start, pass)
   spec with_head = self
   inserted_end = @lay_links(head_end, targets, address_of, pass)
   spec with_inserted = self
   proof runs_were_joined(before, with_head, with_inserted, first, head, inserted, pass)
-  prove @cells() == before.cells()
   proof link_run_is_kept(before, self, site.later, tail.size)
   prove @run_targets(site.later, tail.size) == tail
   end = @copy_links(inserted_end, site.later, site.later_count, pass)

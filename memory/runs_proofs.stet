@@ -154,12 +154,6 @@ proof fn runs_were_joined(
   plans_add_up(first, targets, more)
   if pass is :write {
     planned_links_are_kept(earlier.bytes, after.bytes, first, targets, targets.size)
-    prove every slot in targets.size..targets.size + more.size {
-      planned_address(first, targets + more, slot)
-          == planned_address(planned_end(first, targets), more, slot - targets.size)
-        and planned_address(first, targets + more, slot + 1)
-          == planned_address(planned_end(first, targets), more, slot - targets.size + 1)
-    }
   }
 }
 

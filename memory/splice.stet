@@ -133,7 +133,6 @@ inline fn Block.find_site(self, object: Address, parts: Parts, cut: Cut) -> Site
     and @has_site(result)
   claim never panics
 
-  proof @object_is_inside(object)
   proof cut_leaves_two_runs(self, object, cut.within(:links))
   var from = parts.data_start + cut.start, gap = cut.removed
   var later = parts.links_start, later_count = Int(parts.link_count)

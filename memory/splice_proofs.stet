@@ -105,6 +105,8 @@ proof fn cut_leaves_two_runs(block: Block, object: Address, cut: Cut) {
   claim past_links(block.bytes, later, links.size - cut.end()) == block.end_of(object)
 
   links_are_apart(block.bytes, first, cut.start, cut.end())
+
+  // Stepping on from the end of the cut finds the same links as stepping from the first.
   prove every n in 0..=links.size - cut.end() {
     past_links(block.bytes, later, n) == past_links(block.bytes, first, cut.end() + n)
   } by {
@@ -124,6 +126,5 @@ proof fn site_is_inside(block: Block, site: Site) {
   claim block.run_targets(site.parts.links_start, cut.start) == links[..cut.start]
   claim block.run_targets(site.later, site.later_count) == links[cut.end()..]
 
-  block.object_is_inside(site.object)
   cut_leaves_two_runs(block, site.object, cut)
 }
