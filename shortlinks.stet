@@ -582,6 +582,7 @@ fn TinyHeap.address_of(self, object: Ref) -> Address fails Refusal {
 
 fn TinyHeap.address_of_any(self, object: Ref?) -> Address? fails Refusal { @address_of(try object) }
 
+// Gives the block a target's address, once the reference has been checked.
 fn address_in(target: Ref?) -> Address? { target?.address }
 
 fn TinyHeap.has(self, object: Ref) -> Bool {

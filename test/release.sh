@@ -8,23 +8,23 @@ package=$PWD
 work=$(mktemp -d)
 trap 'rm -rf "$work"' EXIT
 cd "$work"
-stet new app tool
-cd app
-stet add "$package" keyboard/shortlinks
-rm src/* test/*
 
-# Prints the README's block of code that has this number.
-readme_code() {
-  awk -v wanted="$1" '/^```/ { on = /stet/ && ++count == wanted; next } on' "$package/README.md"
+# Prints the README's block that's in this language, and has this number among those.
+readme_block() {
+  awk -v fence="\`\`\`$1" -v wanted="$2" \
+    '/^```/ { on = $0 == fence && ++count == wanted; next } on' "$package/README.md"
 }
 
-readme_code 1 > src/main.stet
+# The README's first steps, which leave us in the new program's folder.
+eval "$(readme_block sh 1 | sed 's|PATH/TO/THIS/FOLDER|"$package"|')"
+readme_block stet 1 > src/main.stet
+stet run > "$work/printed"
+readme_block text 1 | diff - "$work/printed"
 stet release
-out/main > "$work/printed"
-printf 'saved 266 bytes\nhello, world\n' | diff - "$work/printed"
+out/main | diff - "$work/printed"
 
 # The README's retry, in a heap that has room for the macro but not for a relay cell too.
-readme_code 2 > src/main.stet
+readme_block stet 2 > src/main.stet
 cat >> src/main.stet <<'END'
 
 fn main() {
@@ -103,3 +103,26 @@ heap.delete(object)
 _ = heap.collect().moved(object)
 heap = TinyHeap.load(heap.image(), 100)
 END
+
+# An importer can prove that its own edits never panic, with no exceptions.
+cat > src/main.stet <<'END'
+import keyboard/shortlinks { Ref, TinyHeap }
+
+fn try_edits(edit heap: TinyHeap, at: Int, data: [u8], links: [Ref?]) {
+  claim never panics
+
+  object = heap.add(data, links)
+  heap.set_root(object)
+  heap.set_data(object, at, data)
+  heap.set_link(object, at, object)
+  heap.splice_data(object, at, 1, data)
+  heap.splice_links(object, at, 1, links)
+  heap.delete(object)
+}
+
+fn main() {
+  var heap = TinyHeap.new(100)
+  try_edits(edit heap, 0, "a", [none])
+}
+END
+stet release
