@@ -12,7 +12,7 @@ fn Block.close_up(edit self, site: Site) {
   spec link_cut = site.cut.within(:links)
   spec old_links = before.links_of(object)
   spec new_data = data_cut.apply(before.data_of(object), [])
-  spec room = cell_size * before.pushed_out(object, link_cut.end(), site.gap)
+  spec room = cell_size * before.pushed_out_by(object, site.cut)
 
   proved require @has_site(site) and site.cut.inserted == 0 and room <= @free()
   claim @was_spliced(before, object, new_data, link_cut.apply(old_links, []))

@@ -74,7 +74,11 @@ pub inline fn Block.splice_links<Target>(
 
   match @choose_way(object, parts, cut) {
     :overwrite => {}  // There's nothing to write.
-    :close_up(site) => @close_up(site)
+    :close_up(site) => {
+      prove site.object == object and site.cut == cut and inserted.is_empty()
+      @close_up(site)
+      prove @was_spliced(before, object, before.data_of(object), new_links)
+    }
     :rewrite(site, start) => return @rewrite_links(site, start, targets, address_of)
   }
 
@@ -86,7 +90,14 @@ pub inline fn Block.splice_links<Target>(
 type Way = overwrite | close_up(Site) | rewrite(Site, Address)
 
 inline fn Block.choose_way(self, object: Address, parts: Parts, cut: Cut) -> Way {
+  spec is_removal = cut.inserted == 0 and cut.removed > 0 and parts.link_count > 0
+  spec new_size = @data_of(object).size - cut.within(:data).removed
+  spec new_count = parts.link_count - cut.within(:links).removed
+  spec limit = min(@free(), usual_room(new_size, new_count))
+
   proved require @can_cut(object, parts, cut)
+  claim (result is :close_up(_))
+    == (is_removal and cell_size * @pushed_out_by(object, cut) <= limit)
 
   // Data that keeps its size moves nothing. Replacing a link isn't like that, since widths vary.
   if cut.removed == cut.inserted and (cut.field is :data or cut.removed == 0) { return :overwrite }

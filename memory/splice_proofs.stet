@@ -74,6 +74,13 @@ spec fn Block.spliced_if_it_fit(
     and if was_made { @was_spliced(before, object, data, links) } else { identical(self, before) }
 }
 
+// How many of the object's links would have their targets put out of reach if it were closed up.
+spec fn Block.pushed_out_by(self, object: Address, cut: Cut) -> Int {
+  link_cut = cut.within(:links)
+  gap = cut.within(:data).removed + @size_of_links(object, link_cut.start, link_cut.removed)
+  @pushed_out(object, link_cut.start + link_cut.removed, gap)
+}
+
 // Whether an insertion added at most one cell. A removal may only need and take one for each link
 // whose target it puts out of reach.
 spec fn Block.kept_to_cell_limit(
@@ -84,9 +91,7 @@ spec fn Block.kept_to_cell_limit(
   was_made: Bool,
 ) -> Bool {
   if cut.inserted > 0 { return @cell_count() <= before.cell_count() + 1 }
-  link_cut = cut.within(:links)
-  gap = cut.within(:data).removed + before.size_of_links(object, link_cut.start, link_cut.removed)
-  cells = before.pushed_out(object, link_cut.start + link_cut.removed, gap)
+  cells = before.pushed_out_by(object, cut)
   @needed_at_most(before, cell_size * cells, was_made)
     and @cell_count() <= before.cell_count() + cells
 }
