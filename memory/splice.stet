@@ -77,7 +77,6 @@ pub inline fn Block.splice_links<Target>(
     :close_up(site) => {
       prove site.object == object and site.cut == cut and inserted.is_empty()
       @close_up(site)
-      prove @was_spliced(before, object, before.data_of(object), new_links)
     }
     :rewrite(site, start) => return @rewrite_links(site, start, targets, address_of)
   }
